@@ -1,9 +1,9 @@
 # Notes
 
 ## Open questions
-- **How does the user bring an ordering?** Here it's the element type's own `<`, and not a function
-  given to each bag, so two bags of one type can never disagree about it. For another order, the
-  user makes the element a record whose first field is the sort key.
+- **How does the user bring an ordering?** It's the element type's own `<`, or else a function that's
+  passed to the call that lists elements, since a variant has no `<`. A bag doesn't store one, so two
+  bags can never disagree about it. Which elements are the same is always decided by `==`.
 - **What if more copies are removed than the bag holds?** SPEC.md only says that difference stops at
   zero. `remove` does the same, and returns how many copies it really took.
 - **What counts as overflow?** Here it's one element's count passing the largest Int. The total of
@@ -13,7 +13,7 @@
 1. A bag holds exactly what I put in and didn't take out, and never lists an element with a count of
    zero or less.
 2. Bags with the same contents are equal, however they were built.
-3. A negative quantity or an overflow is refused and changes nothing. Nothing else is refused.
+3. A negative quantity or an overflow is refused and changes nothing. No other quantity is refused.
 4. For each element, sum adds the counts, union takes the larger, intersection takes the smaller,
    and difference subtracts, stopping at zero. One bag fits in another if none of its counts is larger.
 5. Union and intersection ignore order and grouping, and each distributes over the other. Summing
