@@ -15,6 +15,9 @@ pub type Count = Int where it > 0
 // The map's own order depends on how the bag was built, so callers must never see it.
 pub type Bag<T: Key + Copy + Owned> { counts: Map<T, Count> }
 
+// Since no zero is stored, two bags have equal maps exactly when their contents are the same.
+Bag is Equal
+
 // Why a call was refused. A refused call changes nothing.
 pub type Refusal = negative_quantity | overflow
 
@@ -33,6 +36,41 @@ pub fn Bag.new() -> Bag<T> {
   Bag { counts: Map() }
 }
 
+// Returns a bag with one copy for each item.
+pub fn Bag.of(items: [T]) -> Bag<T> {
+  claim every element: T {
+    result.count(element) == items.count(item => item == element)
+  }
+
+  var counts = Map<T, Count>()
+  for item in items { counts[item] = (counts.get(item) else 0) + 1 }
+  Bag { counts }
+}
+
+// Returns a bag with each pair's quantity of its element. The quantities of a repeated element add
+// up.
+pub fn Bag.of_counts(pairs: [(T, Int)]) -> Bag<T> fails Refusal {
+  claim succeeds
+    == (pairs.all(pair => pair.1 >= 0)
+      and every element: T { quantity_in(pairs, element) <= max_count })
+  claim if succeeds {
+    every element: T { result.count(element) == quantity_in(pairs, element) }
+  }
+
+  var bag = Bag<T>.new()
+  for done, (element, quantity) in pairs {
+    invariant every other: T { bag.count(other) == quantity_in(pairs[..done], other) }
+
+    bag.add(element, quantity)
+  }
+
+  bag
+}
+
+spec fn quantity_in<T: Key>(pairs: [(T, Int)], element: T) -> Int {
+  pairs.sum(pair => if pair.0 == element { pair.1 } else { 0 })
+}
+
 // Returns how many copies of the element the bag holds, which is 0 if it has none.
 pub fn Bag.count(self, element: T) -> Int {
   claim result >= 0
@@ -44,6 +82,24 @@ pub fn Bag.has(self, element: T) -> Bool {
   claim result == (@count(element) > 0)
 
   @counts.has(element)
+}
+
+pub fn Bag.is_empty(self) -> Bool {
+  claim result == every element: T { @count(element) == 0 }
+
+  @counts.is_empty()
+}
+
+// Returns how many different elements the bag holds.
+pub fn Bag.distinct_count(self) -> Size { @counts.size }
+
+// Adds up all the counts, which may come to more than an Int can hold.
+pub fn Bag.total(self) -> i128 {
+  claim result == @counts.values().sum()
+
+  var total: i128 = 0
+  for _, count in @counts { total += count }
+  total
 }
 
 // Adds copies of an element. Adding 0 is allowed, and does nothing.

@@ -46,3 +46,35 @@ expect "{Refusal.negative_quantity}" == "a quantity can't be negative"
 
 expect "{Refusal.overflow}"
   == "a bag can't hold more than 9223372036854775807 copies of one element"
+
+test "a bag can be made from items or from counts" {
+  letters = Bag.of("banana".char_list())
+  expect letters == Bag<Char>.of_counts([('n', 2), ('a', 1), ('z', 0), ('b', 1), ('a', 2)])
+  expect letters.count('a') == 3 and letters.distinct_count() == 3 and letters.total() == 6
+  expect not letters.is_empty()
+}
+
+test "a new bag is empty" {
+  empty = Bag<Int>.new()
+  expect empty.is_empty() and empty.distinct_count() == 0 and empty.total() == 0
+  expect Bag<Int>.of([]) == empty and Bag<Int>.of_counts([(7, 0)]) == empty
+}
+
+test "making a bag refuses a negative quantity or an overflow" {
+  expect Bag<Int>.of_counts([(7, 5), (7, -1)]) fails :negative_quantity
+  expect Bag<Int>.of_counts([(7, max_count), (8, 1), (7, 1)]) fails :overflow
+}
+
+test "bags with the same contents are equal, however they were built" {
+  var roundabout = Bag.of([9, 3, 2, 1, 1])
+  _ = roundabout.remove(9)
+  roundabout.add(2)
+  _ = roundabout.remove(1)
+  expect roundabout == Bag.of([1, 2, 2, 3])
+  expect roundabout != Bag.of([1, 2, 3])
+}
+
+test "the total can be larger than an Int" {
+  full = Bag<Int>.of_counts([(1, max_count), (2, max_count)])
+  expect "{full.total()}" == "18446744073709551614"
+}
