@@ -142,7 +142,77 @@ pub fn Bag.remove(edit self, element: T, quantity: Int = 1) -> Int fails Refusal
   removed
 }
 
-// Every change goes through here, so that a count of 0 is never stored.
+// Returns a bag with the two counts of each element added together.
+pub fn Bag.sum(self, other: Bag<T>) -> Bag<T> fails Refusal {
+  claim if every element: T { @count(element) + other.count(element) <= max_count } {
+    succeeds
+  } else {
+    fails :overflow
+  }
+
+  claim if succeeds {
+    every element: T {
+      result.count(element) == @count(element) + other.count(element)
+    }
+  }
+
+  var sum = copy self
+  for element, count in other.counts { sum.add(element, count) }
+  sum
+}
+
+// Returns a bag with the larger count of each element.
+pub fn Bag.union(self, other: Bag<T>) -> Bag<T> {
+  claim every element: T {
+    result.count(element) == max(@count(element), other.count(element))
+  }
+
+  var union = copy self
+  for element, count in other.counts {
+    if count > @count(element) { union.set_count(element, count) }
+  }
+
+  union
+}
+
+// Returns a bag with the smaller count of each element.
+pub fn Bag.intersection(self, other: Bag<T>) -> Bag<T> {
+  claim every element: T {
+    result.count(element) == min(@count(element), other.count(element))
+  }
+
+  // Going through the shorter one makes a small bag cheap to use against a huge one.
+  shorter = if @counts.size <= other.counts.size { self } else { other }
+  var common = Bag<T>.new()
+  for element, _ in shorter.counts {
+    common.set_count(element, min(@count(element), other.count(element)))
+  }
+
+  common
+}
+
+// Returns what's left of this bag once the other is taken out of it, stopping at zero.
+pub fn Bag.difference(self, other: Bag<T>) -> Bag<T> {
+  claim every element: T {
+    result.count(element) == max(@count(element) - other.count(element), 0)
+  }
+
+  var rest = Bag<T>.new()
+  for element, count in @counts {
+    rest.set_count(element, max(count - other.count(element), 0))
+  }
+
+  rest
+}
+
+// Returns true if the other bag has at least as many copies of every element.
+pub fn Bag.fits_in(self, other: Bag<T>) -> Bool {
+  claim result == every element: T { @count(element) <= other.count(element) }
+
+  @counts.all((element, count) => count <= other.count(element))
+}
+
+// Drops the element if its new count is 0.
 fn Bag.set_count(edit self, element: T, count: Int) {
   require count >= 0
   claim @count(element) == count

@@ -78,3 +78,29 @@ test "the total can be larger than an Int" {
   full = Bag<Int>.of_counts([(1, max_count), (2, max_count)])
   expect "{full.total()}" == "18446744073709551614"
 }
+
+fn letters_of(word: Str) -> Bag<Char> { Bag.of(word.char_list()) }
+
+test "each way of combining two bags" {
+  left = letters_of("aaabcc")
+  right = letters_of("abbccd")
+  expect left.sum(right) == letters_of("aaaabbbccccd")
+  expect left.union(right) == letters_of("aaabbccd")
+  expect left.intersection(right) == letters_of("abcc")
+  expect left.difference(right) == letters_of("aa")
+  expect right.difference(left) == letters_of("bd")
+}
+
+test "a word fits in a rack only if the rack has enough of each letter" {
+  rack = letters_of("retlest")
+  expect letters_of(each("", "street", "letters")).fits_in(rack)
+  expect not letters_of(each("stress", "zest")).fits_in(rack)
+}
+
+test "only a sum can overflow" {
+  full = Bag<Int>.of_counts([(1, max_count), (2, max_count)])
+  expect Bag.of([3, 2]).sum(full) fails :overflow
+  expect full.sum(Bag.of([3])).difference(Bag.of([3])) == full
+  expect full.union(full) == full and full.intersection(full) == full
+  expect full.difference(full).is_empty() and full.fits_in(full)
+}
