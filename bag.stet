@@ -6,6 +6,8 @@ pub module
 
 must only panic explicitly
 
+part listing
+
 // The most copies of one element that a bag can hold.
 pub const max_count: Int = Int.max_value()
 

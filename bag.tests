@@ -104,3 +104,30 @@ test "only a sum can overflow" {
   expect full.union(full) == full and full.intersection(full) == full
   expect full.difference(full).is_empty() and full.fits_in(full)
 }
+
+// A variant has no `<`, so its bags are listed with an ordering of the user's.
+type Coin = penny | nickel | dime
+
+fn is_worth_more(a: Coin, b: Coin) -> Bool { Int(a) > Int(b) }
+
+fn pairs_of<T: Copy + Owned>(entries: [Entry<T>]) -> List<(T, Int)> {
+  entries.map(entry => (entry.element, Int(entry.count)))
+}
+
+test "entries are in element order, however the bag was built" {
+  letters = letters_of(each("banana", "nnbaaa"))
+  expect pairs_of(letters.entries()) == [('a', 3), ('b', 1), ('n', 2)]
+  expect "{letters}" == "\{a: 3, b: 1, n: 2}"
+}
+
+expect "{letters_of("")}" == "\{}"
+
+test "entries can be listed in the user's own order" {
+  purse = Bag<Coin>.of([:nickel, :penny, :dime, :penny])
+  expect pairs_of(purse.entries_with(is_worth_more)) == [(:dime, 1), (:nickel, 1), (:penny, 2)]
+}
+
+test "an ordering that ties two elements is refused" {
+  words = Bag<Text>.of(["cat", "bird", "dog"])
+  expect words.entries_with((a, b) => a.size < b.size) fails TiedElements {}
+}
