@@ -6,6 +6,8 @@ pub module
 
 must only panic explicitly
 
+import sorted
+
 part listing
 
 // The most copies of one element that a bag can hold.

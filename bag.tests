@@ -131,3 +131,37 @@ test "an ordering that ties two elements is refused" {
   words = Bag<Text>.of(["cat", "bird", "dog"])
   expect words.entries_with((a, b) => a.size < b.size) fails TiedElements {}
 }
+
+test "the most common come first, and ties are in element order" {
+  letters = letters_of(each("mississippi", "ssssppmiiii"))
+  expect pairs_of(letters.most_common(0)) == []
+  expect pairs_of(letters.most_common(1)) == [('i', 4)]
+  expect pairs_of(letters.most_common(3)) == [('i', 4), ('s', 4), ('p', 2)]
+  everything = letters.most_common(each(4, 5, max_count))
+  expect pairs_of(everything) == [('i', 4), ('s', 4), ('p', 2), ('m', 1)]
+}
+
+expect letters_of("").most_common(3).is_empty()
+
+test "ties can be broken in the user's own order" {
+  purse = Bag<Coin>.of([:nickel, :penny, :dime, :penny])
+  expect pairs_of(purse.most_common_with(2, is_worth_more)) == [(:penny, 2), (:dime, 1)]
+}
+
+test "a negative limit is refused" {
+  expect letters_of("abc").most_common(-1) fails :negative_quantity
+  expect letters_of("abc").most_common_with(-1, (a, b) => a > b) fails :negative_quantity
+}
+
+test "an ordering's tie is refused just when it would decide the result" {
+  words = Bag<Text>.of(["cat", "bird", "dog", "bird"])
+  expect pairs_of(words.most_common_with(1, (a, b) => a.size < b.size)) == [("bird", 2)]
+  expect words.most_common_with(each(2, 3), (a, b) => a.size < b.size) fails TiedElements {}
+}
+
+test "an ordering that's written with <= still works, and its ties are still refused" {
+  expect pairs_of(letters_of("cabc").most_common_with(2, (a, b) => a <= b)) == [('c', 2), ('a', 1)]
+  words = Bag<Text>.of(["cat", "bird", "dog"])
+  expect words.most_common_with(1, (a, b) => a.size <= b.size) fails TiedElements {}
+  expect words.entries_with((a, b) => a.size <= b.size) fails TiedElements {}
+}

@@ -23,7 +23,7 @@ Bag<T: Key + Ordered + Copy + Owned + Shown> is Shown {
 
 // Returns each distinct element with its count, in the order of `<`.
 pub fn Bag.entries<T: Key + Ordered + Copy + Owned>(self) -> List<Entry<T>> {
-  claim @agrees_with(result) and @is_all_in(result)
+  claim @agrees_with(result) and @is_all_in(result) and result.size == @distinct_count()
   claim result.strictly_sorted((a, b) => a.element < b.element)
 
   var entries = @unordered_entries()
@@ -44,14 +44,88 @@ pub fn Bag.entries_with(self, before: fn(T, T) -> Bool) -> List<Entry<T>> fails 
   entries
 }
 
+// Returns the `limit` most common elements, or all of them if there are fewer. The highest count
+// comes first, and ties are in the order of `<`.
+pub fn Bag.most_common<T: Key + Ordered + Copy + Owned>(self, limit: Int) -> List<Entry<T>>
+    fails Refusal {
+  claim if limit < 0 {
+    fails :negative_quantity
+  } else {
+    succeeds and @has_top(limit, result, (a, b) => a < b)
+  }
+
+  if limit < 0 { fail :negative_quantity }
+  var ranked = @contenders(limit, (a, b) => a < b)
+  ranked.truncate(limit)
+  ranked
+}
+
+// The same, with ties in your own order.
+pub fn Bag.most_common_with(self, limit: Int, before: fn(T, T) -> Bool) -> List<Entry<T>>
+    fails Refusal | TiedElements {
+  claim if limit < 0 {
+    fails :negative_quantity
+  } else if is_total_order(before) {
+    succeeds and @has_top(limit, result, before)
+  }
+
+  if limit < 0 { fail Refusal.negative_quantity }
+  var ranked = @contenders(limit, before)
+  if has_tie(ranked, (a, b) => outranks(a, b, before)) { fail TiedElements {} }
+  ranked.truncate(limit)
+  ranked
+}
+
+// Returns the top `limit` entries in order, and any that tie with the last of them.
+fn Bag.contenders(self, limit: Int, before: fn(T, T) -> Bool) -> List<Entry<T>> {
+  require limit >= 0
+  claim @agrees_with(result) and min(limit, @distinct_count()) <= result.size <= @distinct_count()
+  claim if is_total_order(before) { @is_ranking(result, before) }
+
+  if limit == 0 { return [] }
+  var entries = @unordered_entries()
+
+  // Finding the cutoff first takes linear time, and leaves little to sort.
+  if limit < entries.size {
+    cutoff = sorted.smallest(entries, limit, (a, b) => outranks(a, b, before))[limit - 1]
+    leaders = entries.filter(entry => not outranks(cutoff, entry, before))
+    prove @agrees_with(leaders)
+    prove every element: T {
+      if @count(element) > 0
+          and not outranks(cutoff, Entry { element, count: @count(element) }, before) {
+        leaders.any(entry => entry.element == element)
+      }
+    }
+
+    prove if is_total_order(before) { @leaves_out_only_lower(leaders, before) }
+
+    // An ordering such as `<=` puts the cutoff ahead of itself and leaves too few, so all are
+    // sorted.
+    if leaders.size >= limit { entries = leaders }
+  }
+
+  prove @agrees_with(entries)
+  prove if is_total_order(before) { @leaves_out_only_lower(entries, before) }
+  entries.sort_with((a, b) => outranks(a, b, before))
+  prove @agrees_with(entries)
+  prove if is_total_order(before) { @leaves_out_only_lower(entries, before) }
+  entries
+}
+
+fn outranks<T>(a: Entry<T>, b: Entry<T>, before: fn(T, T) -> Bool) -> Bool {
+  if a.count != b.count { a.count > b.count } else { before(a.element, b.element) }
+}
+
 fn Bag.unordered_entries(self) -> List<Entry<T>> {
   claim @agrees_with(result) and @is_all_in(result) and result.size == @distinct_count()
 
   @counts.map((element, count) => Entry { element, count })
 }
 
-fn has_tie<T>(sorted: [T], before: fn(T, T) -> Bool) -> Bool {
-  any i in 1..sorted.size { not before(sorted[i - 1], sorted[i]) }
+fn has_tie<T>(items: [T], before: fn(T, T) -> Bool) -> Bool {
+  any i in 1..items.size {
+    before(items[i - 1], items[i]) == before(items[i], items[i - 1])
+  }
 }
 
 // Each entry has the bag's count for its element, and no element is listed twice.
@@ -79,4 +153,28 @@ pub spec fn is_total_order<T: Key>(before: fn(T, T) -> Bool) -> Bool {
       }
     }
   }
+}
+
+// The entries are the bag's `limit` most common elements.
+pub spec fn Bag.has_top(self, limit: Int, entries: [Entry<T>], before: fn(T, T) -> Bool) -> Bool {
+  entries.size == min(limit, @distinct_count())
+    and @agrees_with(entries)
+    and @is_ranking(entries, before)
+}
+
+// Each entry ranks above all the later ones, and above every element that's left out.
+pub spec fn Bag.is_ranking(self, entries: [Entry<T>], before: fn(T, T) -> Bool) -> Bool {
+  entries.strictly_sorted((a, b) => @ranks_above(a.element, b.element, before))
+    and @leaves_out_only_lower(entries, before)
+}
+
+pub spec fn Bag.leaves_out_only_lower(self, entries: [Entry<T>], before: fn(T, T) -> Bool) -> Bool {
+  every element: T {
+    entries.any(entry => entry.element == element)
+      or entries.all(entry => @ranks_above(entry.element, element, before))
+  }
+}
+
+pub spec fn Bag.ranks_above(self, a: T, b: T, before: fn(T, T) -> Bool) -> Bool {
+  @count(a) > @count(b) or (@count(a) == @count(b) and before(a, b))
 }
