@@ -77,7 +77,7 @@ spec fn quantity_in<T: Key>(pairs: [(T, Int)], element: T) -> Int {
 
 // Returns how many copies of the element the bag holds, which is 0 if it has none.
 pub fn Bag.count(self, element: T) -> Int {
-  claim result >= 0
+  claim if @counts.has(element) { result == @counts[element] and result > 0 } else { result == 0 }
 
   @counts.get(element) else 0
 }
@@ -161,7 +161,15 @@ pub fn Bag.sum(self, other: Bag<T>) -> Bag<T> fails Refusal {
   }
 
   var sum = copy self
-  for element, count in other.counts { sum.add(element, count) }
+  for element, count in other.counts {
+    // An element's count is untouched until its turn, so `add` only fails on a real overflow.
+    invariant every key: T {
+      sum.count(key) == @count(key) + if _rest.has(key) { 0 } else { other.count(key) }
+    }
+
+    sum.add(element, count)
+  }
+
   sum
 }
 
@@ -189,6 +197,11 @@ pub fn Bag.intersection(self, other: Bag<T>) -> Bag<T> {
   shorter = if @counts.size <= other.counts.size { self } else { other }
   var common = Bag<T>.new()
   for element, _ in shorter.counts {
+    // Each element has its final count, or is still to come.
+    invariant every key: T {
+      common.count(key) == if _rest.has(key) { 0 } else { min(@count(key), other.count(key)) }
+    }
+
     common.set_count(element, min(@count(element), other.count(element)))
   }
 
