@@ -1,0 +1,28 @@
+// A program that uses the package: a word game, and then a warehouse.
+import bag { Bag }
+
+fn play_word(tiles: Str, word: Str) {
+  rack = Bag<Char>.of(tiles.char_list())
+  letters = Bag<Char>.of(word.char_list())
+  if letters.fits_in(rack) {
+    Console.print("{tiles} spells {word}, and leaves {rack.difference(letters)}")
+  } else {
+    Console.print("{tiles} can't spell {word} without {letters.difference(rack)}")
+  }
+}
+
+fn run_warehouse() {
+  var stock = Bag<Text>.of_counts([("bolt", 5_000_000_000), ("nut", 40), ("washer", 40)])
+  order = Bag<Text>.of_counts([("bolt", 100), ("nut", 100), ("hinge", 2)])
+  Console.print("The order is short of {order.difference(stock)}")
+  Console.print("We can ship {order.intersection(stock)}")
+
+  stock.add("nut", -5) catch refusal { Console.print("Refused: {refusal}") }
+  for entry in stock.most_common(2) { Console.print("In stock: {entry.count} of {entry.element}") }
+}
+
+fn main() {
+  play_word("retlest", "street")
+  play_word("retlest", "stress")
+  run_warehouse()
+}
