@@ -16,11 +16,17 @@ pub const max_count: Int = Int.max_value()
 // What a bag stores for an element. One that has no copies isn't stored at all.
 pub type Count = Int where it > 0
 
-// The map's own order depends on how the bag was built, so callers must never see it.
-pub type Bag<T: Key + Copy + Owned> { counts: Map<T, Count> }
+pub type Bag<T: Key + Copy + Owned> {
+  // The map's own order depends on how the bag was built, so callers must never see it.
+  counts: Map<T, Count>,
+  // The largest that the map has been at a removal, since it last gave memory back.
+  peak_size: Size = 0,
+}
 
 // Since no zero is stored, two bags have equal maps exactly when their contents are the same.
-Bag is Equal
+Bag<T> is Equal {
+  fn equals(self, other: Self) -> Bool { @counts == other.counts }
+}
 
 // Why a call was refused. A refused call changes nothing.
 pub type Refusal = negative_quantity | overflow
@@ -235,5 +241,18 @@ fn Bag.set_count(edit self, element: T, count: Int) {
   claim @count(element) == count
   claim every other: T { other == element or @count(other) == (old self).count(other) }
 
-  if count > 0 { @counts[element] = count } else { _ = @counts.swap_remove(element) }
+  if count > 0 {
+    @counts[element] = count
+    return
+  }
+
+  @peak_size = max(@peak_size, @counts.size)
+  @counts.swap_remove(element)
+
+  // A map keeps its room, so a bag that was once large would stay slow to copy. Waiting until most
+  // of the elements have gone spreads this cost over their removals.
+  if @counts.size < @peak_size / 4 {
+    @counts.shrink_to_fit()
+    @peak_size = @counts.size
+  }
 }

@@ -130,6 +130,7 @@ test "entries can be listed in the user's own order" {
 test "an ordering that ties two elements is refused" {
   words = Bag<Text>.of(["cat", "bird", "dog"])
   expect words.entries_with((a, b) => a.size < b.size) fails TiedElements {}
+  expect "{TiedElements {}}".contains("which of two different elements comes first")
 }
 
 test "the most common come first, and ties are in element order" {
@@ -164,4 +165,12 @@ test "an ordering that's written with <= still works, and its ties are still ref
   words = Bag<Text>.of(["cat", "bird", "dog"])
   expect words.most_common_with(1, (a, b) => a.size <= b.size) fails TiedElements {}
   expect words.entries_with((a, b) => a.size <= b.size) fails TiedElements {}
+}
+
+test "a bag that has given memory back equals one that was always small" {
+  var shrunk = Bag<Int>.new()
+  for number in 0..100 { shrunk.add(number) }
+  for number in 2..100 { _ = shrunk.remove(number) }
+  expect shrunk.peak_size < 12
+  expect shrunk == Bag.of([1, 0])
 }

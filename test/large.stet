@@ -1,0 +1,67 @@
+// Runs each call on bags of a million distinct elements, and prints how long it took. The counts
+// are so large that any work for each copy would never finish.
+import bag { Bag }
+
+const distinct = 1_000_000
+const trillion = 1_000_000_000_000
+
+data WrongAnswer { call: Text }
+
+// Each takes well under a second, so the limit only catches a cost of the wrong order.
+const time_limit = 20s
+
+data TooSlow { call: Text }
+
+fn timed(call: Str, is_right: fn() -> Bool fails bag.Refusal) {
+  start = Clock.monotonic()
+  if not is_right() { fail WrongAnswer { call } }
+  elapsed = Clock.monotonic() - start
+  Console.print("{call}: {elapsed.ms()} ms")
+  if elapsed > time_limit { fail TooSlow { call } }
+}
+
+fn name_of(number: Int) -> Text { "part {number.zero_pad(7)}" }
+
+// The elements are added out of order, and all their counts tie.
+fn add_parts(edit parts: Bag<Text>, first: Int, copies: Int) {
+  for i in 0..distinct { parts.add(name_of(first + i * 7919 % distinct), copies) }
+}
+
+fn main() {
+  half = distinct / 2
+  var a = Bag<Text>.new(), b = Bag<Text>.new()
+  add_parts(edit b, half, 2 * trillion)
+  timed("add each", () => {
+    add_parts(edit a, 0, trillion)
+    a.distinct_count() == distinct
+  })
+
+  timed("sum", () => a.sum(b).total() == i128(distinct) * 3 * trillion)
+  timed("union", () => a.union(b).total() == i128(half) * 5 * trillion)
+  timed("intersection", () => a.intersection(b).total() == i128(half) * trillion)
+  timed("difference", () => b.difference(a).total() == i128(half) * 3 * trillion)
+  timed("fits_in", () => a.fits_in(a) and not a.fits_in(b))
+  timed("==", () => a == a and a != b)
+  timed("entries", () => a.entries()[half].element == name_of(half))
+  timed("most_common of 10", () => a.most_common(10)[9].element == name_of(9))
+  timed("most_common of all", () => a.most_common(distinct)[half].element == name_of(half))
+
+  order = Bag<Text>.of([name_of(1), name_of(2)])
+  timed("100,000 small orders", () => {
+    every _ in 0..100_000 {
+      order.fits_in(a) and order.difference(a).is_empty() and a.intersection(order) == order
+    }
+  })
+
+  timed("remove each", () => {
+    for i in 0..distinct { _ = a.remove(name_of(i), trillion) }
+    a.is_empty()
+  })
+
+  // A bag's past size mustn't matter. If this one kept its room, these would take a thousand times
+  // as long.
+  a.add(name_of(1))
+  timed("300,000 unions of the emptied bag", () => every _ in 0..100_000 {
+    a.union(order) == order
+  })
+}
