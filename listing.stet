@@ -90,13 +90,6 @@ fn Bag.contenders(self, limit: Int, before: fn(T, T) -> Bool) -> List<Entry<T>> 
     cutoff = sorted.smallest(entries, limit, (a, b) => outranks(a, b, before))[limit - 1]
     leaders = entries.filter(entry => not outranks(cutoff, entry, before))
     prove @agrees_with(leaders)
-    prove every element: T {
-      if @count(element) > 0
-          and not outranks(cutoff, Entry { element, count: @count(element) }, before) {
-        leaders.any(entry => entry.element == element)
-      }
-    }
-
     prove if is_total_order(before) { @leaves_out_only_lower(leaders, before) }
 
     // An ordering such as `<=` puts the cutoff ahead of itself and leaves too few, so all are

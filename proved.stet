@@ -41,6 +41,7 @@ pub proof fn equal_bags_list_alike<T: Key + Ordered + Copy + Owned>(a: Bag<T>, b
   require a == b
   claim a.entries() == b.entries()
 
+  // Each list has all of the other's entries, and both are sorted.
   entries_are_shared(a, b, a.entries(), b.entries())
   entries_are_shared(b, a, b.entries(), a.entries())
   same_members_sorted(a.entries(), b.entries(), (x, y) => x.element < y.element)
@@ -55,10 +56,6 @@ proof fn entries_are_shared<T: Key + Copy + Owned>(
   require every element: T { a.count(element) == b.count(element) }
   require a.agrees_with(of_a), b.agrees_with(of_b), b.is_all_in(of_b)
   claim every entry in of_a { of_b.has(entry) }
-
-  prove every entry in of_a {
-    b.count(entry.element) > 0 and any other in of_b { other.element == entry.element }
-  }
 }
 
 // Generic code is only proved for the types that it's used with, and otherwise for Int. So these
@@ -77,6 +74,7 @@ fn use_everything<T: Key + Ordered + Copy + Owned>(element: T) {
   _ = (c.has(element), c.is_empty(), c.total(), c.fits_in(a), c.entries(), c.most_common(1))
   _ = (c.entries_with((x, y) => x > y), c.most_common_with(1, (x, y) => x > y))
 
+  // No proof needs these steps, but without them the laws would only be proved for Int.
   proof {
     same_contents_are_equal(a, b)
     order_is_ignored(a, b)
