@@ -20,3 +20,8 @@
    with a bag and then subtracting it gives me back the original.
 6. The most common elements come first, and ties are in element order.
 7. A trillion copies cost no more time or memory than one does.
+
+## Other rules
+- `of_counts` refuses a negative quantity even if other pairs would make up for it, and reports the
+  first pair that it can't add.
+- A bag gives memory back as its elements go, so its past size doesn't make later calls slow.
