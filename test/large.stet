@@ -12,12 +12,29 @@ const time_limit = 20s
 
 data TooSlow { call: Text }
 
-fn timed(call: Str, is_right: fn() -> Bool fails bag.Refusal) {
+fn timed(call: Str, is_right: fn() -> Bool fails bag.Refusal | bag.TiedElements) {
   start = Clock.monotonic()
   if not is_right() { fail WrongAnswer { call } }
   elapsed = Clock.monotonic() - start
   Console.print("{call}: {elapsed.ms()} ms")
   if elapsed > time_limit { fail TooSlow { call } }
+}
+
+const repeats = 100_000
+
+// All the repeats of a cheap call take about 10 ms. If it went through a million elements, or the
+// room for them, they'd take ten seconds or more.
+const repeats_time_limit = 2s
+
+// Gives up as soon as the time is over, since a call of the wrong cost could go on for hours.
+fn repeated(call: Str, is_right: fn() -> Bool fails bag.Refusal) {
+  start = Clock.monotonic()
+  for _ in 0..repeats {
+    if not is_right() { fail WrongAnswer { call } }
+    if Clock.monotonic() - start > repeats_time_limit { fail TooSlow { call } }
+  }
+
+  Console.print("{call}, {repeats.with_commas()} times: {(Clock.monotonic() - start).ms()} ms")
 }
 
 fn name_of(number: Int) -> Text { "part {number.zero_pad(7)}" }
@@ -45,12 +62,22 @@ fn main() {
   timed("entries", () => a.entries()[half].element == name_of(half))
   timed("most_common of 10", () => a.most_common(10)[9].element == name_of(9))
   timed("most_common of all", () => a.most_common(distinct)[half].element == name_of(half))
+  timed("entries_with", () => a.entries_with((x, y) => x > y)[half].element == name_of(half - 1))
+  timed("most_common_with of 10", () => {
+    a.most_common_with(10, (x, y) => x < y)[9].element == name_of(9)
+  })
+
+  timed("most_common_with of all", () => {
+    a.most_common_with(distinct, (x, y) => x < y)[half].element == name_of(half)
+  })
 
   order = Bag<Text>.of([name_of(1), name_of(2)])
-  timed("100,000 small orders", () => {
-    every _ in 0..100_000 {
-      order.fits_in(a) and order.difference(a).is_empty() and a.intersection(order) == order
-    }
+  repeated("small fits_in large", () => order.fits_in(a))
+  repeated("small difference large", () => order.difference(a).is_empty())
+  repeated("small intersection large", () => order.intersection(a) == order)
+  repeated("large intersection small", () => a.intersection(order) == order)
+  repeated("lookups in large", () => {
+    a.count(name_of(half)) == trillion and not a.has("") and a.distinct_count() == distinct
   })
 
   timed("remove each", () => {
@@ -61,7 +88,5 @@ fn main() {
   // A bag's past size mustn't matter. If this one kept its room, these would take a thousand times
   // as long.
   a.add(name_of(1))
-  timed("300,000 unions of the emptied bag", () => every _ in 0..100_000 {
-    a.union(order) == order
-  })
+  repeated("union of the emptied bag", () => a.union(order) == order)
 }
