@@ -101,7 +101,27 @@ pub fn Bag.is_empty(self) -> Bool {
 }
 
 // Returns how many different elements the bag holds.
-pub fn Bag.distinct_count(self) -> Size { @counts.size }
+pub fn Bag.distinct_count(self) -> Size {
+  claim result == @counts.keys().size and @has_exactly(@counts.keys())
+
+  @counts.size
+}
+
+// The list has each element that the bag holds, once, and nothing else.
+pub spec fn Bag.has_exactly(self, elements: [T]) -> Bool {
+  elements.all_distinct(element => element)
+    and every element: T { elements.has(element) == (@count(element) > 0) }
+}
+
+// However I list the different things in a bag, `distinct_count` is the length of my list.
+pub proof fn each_element_counts_once<T: Key + Copy + Owned>(bag: Bag<T>, elements: [T]) {
+  require bag.has_exactly(elements)
+  claim bag.distinct_count() == elements.size
+
+  // Neither list can be longer than the other.
+  pigeonhole(elements, element => element, bag.counts.keys())
+  pigeonhole(bag.counts.keys(), element => element, elements)
+}
 
 // Adds up all the counts, which may come to more than an Int can hold.
 pub fn Bag.total(self) -> i128 {

@@ -83,5 +83,6 @@ fn use_everything<T: Key + Ordered + Copy + Owned>(element: T) {
     difference_undoes_sum(a, b)
     shortfall_is_what_is_missing(a, b)
     equal_bags_list_alike(a, a)
+    if a.has_exactly([element]) { bag.each_element_counts_once(a, [element]) }
   }
 }
