@@ -40,7 +40,7 @@ pub fn Bag.entries_with(self, before: fn(T, T) -> Bool) -> List<Entry<T>> fails 
 
   var entries = @unordered_entries()
   entries.sort_with((a, b) => before(a.element, b.element))
-  if has_tie(entries, (a, b) => before(a.element, b.element)) { fail TiedElements {} }
+  if not is_in_order(entries, (a, b) => before(a.element, b.element)) { fail TiedElements {} }
   entries
 }
 
@@ -71,7 +71,7 @@ pub fn Bag.most_common_with(self, limit: Int, before: fn(T, T) -> Bool) -> List<
 
   if limit < 0 { fail Refusal.negative_quantity }
   var ranked = @contenders(limit, before)
-  if has_tie(ranked, (a, b) => outranks(a, b, before)) { fail TiedElements {} }
+  if not is_in_order(ranked, (a, b) => outranks(a, b, before)) { fail TiedElements {} }
   ranked.truncate(limit)
   ranked
 }
@@ -88,12 +88,11 @@ fn Bag.contenders(self, limit: Int, before: fn(T, T) -> Bool) -> List<Entry<T>> 
   // Finding the cutoff first takes linear time, and leaves little to sort.
   if limit < entries.size {
     cutoff = sorted.smallest(entries, limit, (a, b) => outranks(a, b, before))[limit - 1]
-    leaders = entries.filter(entry => not outranks(cutoff, entry, before))
+    leaders = entries.filter(entry => not precedes(cutoff, entry, (a, b) => outranks(a, b, before)))
     prove @agrees_with(leaders)
     prove if is_total_order(before) { @leaves_out_only_lower(leaders, before) }
 
-    // An ordering such as `<=` puts the cutoff ahead of itself and leaves too few, so all are
-    // sorted.
+    // An ordering that goes in a circle may leave too few, and then all are sorted.
     if leaders.size >= limit { entries = leaders }
   }
 
@@ -115,10 +114,12 @@ fn Bag.unordered_entries(self) -> List<Entry<T>> {
   @counts.map((element, count) => Entry { element, count })
 }
 
-fn has_tie<T>(items: [T], before: fn(T, T) -> Bool) -> Bool {
-  any i in 1..items.size {
-    before(items[i - 1], items[i]) == before(items[i], items[i - 1])
-  }
+// A user's ordering may put each of two elements before the other. That settles nothing, so it's a
+// tie. This also makes `<=` mean the same as `<`.
+fn precedes<T>(a: T, b: T, before: fn(T, T) -> Bool) -> Bool { before(a, b) and not before(b, a) }
+
+fn is_in_order<T>(items: [T], before: fn(T, T) -> Bool) -> Bool {
+  every i in 1..items.size { precedes(items[i - 1], items[i], before) }
 }
 
 // Each entry has the bag's count for its element, and no element is listed twice.

@@ -67,6 +67,10 @@ fn main() {
     a.most_common_with(10, (x, y) => x < y)[9].element == name_of(9)
   })
 
+  timed("most_common_with of 10, by <=", () => {
+    a.most_common_with(10, (x, y) => x <= y)[9].element == name_of(9)
+  })
+
   timed("most_common_with of all", () => {
     a.most_common_with(distinct, (x, y) => x < y)[half].element == name_of(half)
   })
