@@ -4,8 +4,8 @@ part of bag
 
 pub data Entry<T> { element: T, count: Count }
 
-// An ordering didn't say which of two different elements comes first. The answer would then have
-// depended on how the bag was built.
+// An ordering didn't settle which of two different elements comes first: it put neither first, or
+// both, or went in a circle. The answer would then have depended on how the bag was built.
 pub data TiedElements {}
 
 TiedElements is Shown {
@@ -13,6 +13,10 @@ TiedElements is Shown {
     "the ordering doesn't say which of two different elements comes first"
   }
 }
+
+// Only comparing every pair can rule out a circle in a user's ordering, and that takes quadratic
+// time. So it's done for up to this many elements, where it costs no more than a few sorts.
+pub const max_fully_checked = 16
 
 // Prints as in `{a: 3, b: 1}`.
 Bag<T: Key + Ordered + Copy + Owned + Shown> is Shown {
@@ -56,6 +60,7 @@ pub fn Bag.most_common<T: Key + Ordered + Copy + Owned>(self, limit: Int) -> Lis
 
   if limit < 0 { fail :negative_quantity }
   var ranked = @contenders(limit, (a, b) => a < b)
+  ranked.sort_with((a, b) => outranks(a, b, (x, y) => x < y))
   ranked.truncate(limit)
   ranked
 }
@@ -70,38 +75,38 @@ pub fn Bag.most_common_with(self, limit: Int, before: fn(T, T) -> Bool) -> List<
   }
 
   if limit < 0 { fail Refusal.negative_quantity }
-  var ranked = @contenders(limit, before)
+  var ranked = @contenders(limit, (a, b) => precedes(a, b, before))
+  ranked.sort_with((a, b) => outranks(a, b, before))
   if not is_in_order(ranked, (a, b) => outranks(a, b, before)) { fail TiedElements {} }
+  if @leaves_out_a_rival(ranked, before) { fail TiedElements {} }
   ranked.truncate(limit)
   ranked
 }
 
-// Returns the top `limit` entries in order, and any that tie with the last of them.
+// Returns the top `limit` entries, and any that tie with the last of them, in no order. Finding
+// them takes linear time, and leaves little to sort.
 fn Bag.contenders(self, limit: Int, before: fn(T, T) -> Bool) -> List<Entry<T>> {
   require limit >= 0
-  claim @agrees_with(result) and min(limit, @distinct_count()) <= result.size <= @distinct_count()
-  claim if is_total_order(before) { @is_ranking(result, before) }
 
-  if limit == 0 { return [] }
-  var entries = @unordered_entries()
-
-  // Finding the cutoff first takes linear time, and leaves little to sort.
-  if limit < entries.size {
-    cutoff = sorted.smallest(entries, limit, (a, b) => outranks(a, b, before))[limit - 1]
-    leaders = entries.filter(entry => not precedes(cutoff, entry, (a, b) => outranks(a, b, before)))
-    prove @agrees_with(leaders)
-    prove if is_total_order(before) { @leaves_out_only_lower(leaders, before) }
-
-    // An ordering that goes in a circle may leave too few, and then all are sorted.
-    if leaders.size >= limit { entries = leaders }
+  // `smallest` can choose wrongly if an item comes before itself, as it does with `<=`.
+  proved require every a: T {
+    every b: T { not (before(a, b) and before(b, a)) }
   }
 
-  prove @agrees_with(entries)
-  prove if is_total_order(before) { @leaves_out_only_lower(entries, before) }
-  entries.sort_with((a, b) => outranks(a, b, before))
-  prove @agrees_with(entries)
-  prove if is_total_order(before) { @leaves_out_only_lower(entries, before) }
-  entries
+  claim @agrees_with(result) and min(limit, @distinct_count()) <= result.size <= @distinct_count()
+  claim if is_total_order(before) { @leaves_out_only_lower(result, before) }
+
+  if limit == 0 { return [] }
+  entries = @unordered_entries()
+  if limit >= entries.size { return entries }
+
+  cutoff = sorted.smallest(entries, limit, (a, b) => outranks(a, b, before))[limit - 1]
+  leaders = entries.filter(entry => not outranks(cutoff, entry, before))
+  prove @agrees_with(leaders)
+  prove if is_total_order(before) { @leaves_out_only_lower(leaders, before) }
+
+  // An ordering that goes in a circle may leave too few.
+  if leaders.size >= limit { leaders } else { entries }
 }
 
 fn outranks<T>(a: Entry<T>, b: Entry<T>, before: fn(T, T) -> Bool) -> Bool {
@@ -118,8 +123,30 @@ fn Bag.unordered_entries(self) -> List<Entry<T>> {
 // tie. This also makes `<=` mean the same as `<`.
 fn precedes<T>(a: T, b: T, before: fn(T, T) -> Bool) -> Bool { before(a, b) and not before(b, a) }
 
+// Checks a sort's work, since a sort gives no sign that its ordering was faulty. In a long list,
+// this misses a circle that agrees with each pair of neighbors and leaves out the first item.
 fn is_in_order<T>(items: [T], before: fn(T, T) -> Bool) -> Bool {
-  every i in 1..items.size { precedes(items[i - 1], items[i], before) }
+  every j in 1..items.size {
+    if items.size <= max_fully_checked {
+      every i in 0..j { precedes(items[i], items[j], before) }
+    } else {
+      precedes(items[j - 1], items[j], before) and precedes(items[0], items[j], before)
+    }
+  }
+}
+
+// Says whether an element that isn't listed has as good a right to a place as one that is. In a
+// large bag, only the first place is checked.
+fn Bag.leaves_out_a_rival(self, ranked: [Entry<T>], before: fn(T, T) -> Bool) -> Bool {
+  if ranked.size == @distinct_count() { return false }
+  places = if @distinct_count() <= max_fully_checked { ranked.size } else { 1 }
+  ranked.first_items(places).any(leader => {
+    @counts.any((element, count) => {
+      count == leader.count
+        and not precedes(leader.element, element, before)
+        and not ranked.any(entry => entry.element == element)
+    })
+  })
 }
 
 // Each entry has the bag's count for its element, and no element is listed twice.

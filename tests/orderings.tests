@@ -1,5 +1,6 @@
 // Tries the `_with` calls on orderings that are faulty, or unusual.
 import bag { Bag, TiedElements }
+import random
 
 // A common slip, which puts each of (1, 3) and (2, 1) before the other.
 fn has_a_smaller_part(x: (u8, u8), y: (u8, u8)) -> Bool { x.0 < y.0 or x.1 < y.1 }
@@ -18,6 +19,126 @@ test "a contradiction that doesn't decide the result isn't refused" {
   expect points.most_common_with(1, has_a_smaller_part).map(entry => entry.element) == [(0, 0)]
 }
 
+// The slow, plain answer. Each place goes to the item that's ahead of all the others that are left,
+// and behind none of them. If there's no such item, there's no answer.
+fn winners(items: [Int], limit: Int, ahead: fn(Int, Int) -> Bool) -> List<Int>? {
+  var rest = copy items, placed = List<Int>()
+  while placed.size < limit and not rest.is_empty() {
+    at = try rest.find_where(a => rest.all(b => a == b or (ahead(a, b) and not ahead(b, a))))
+    placed.push(rest.remove(at))
+  }
+
+  placed
+}
+
+fn expect_plain_list(items: [Int], before: fn(Int, Int) -> Bool) {
+  numbers = Bag<Int>.of(items)
+  if winners(items, items.size, before) is some(expected) {
+    expect numbers.entries_with(before).map(entry => entry.element) == expected
+  } else {
+    expect numbers.entries_with(before) fails TiedElements {}
+  }
+}
+
+fn expect_plain_top(items: [Int], limit: Int, before: fn(Int, Int) -> Bool) {
+  var counts = Map<Int, Int>()
+  for item in items { counts.increment(item) }
+  answer = winners(counts.keys(), limit, (a, b) => {
+    counts[a] > counts[b] or (counts[a] == counts[b] and before(a, b))
+  })
+
+  numbers = Bag<Int>.of(items)
+  if answer is some(expected) {
+    expect numbers.most_common_with(limit, before).map(entry => entry.element) == expected
+  } else {
+    expect numbers.most_common_with(limit, before) fails TiedElements {}
+  }
+}
+
+fn has_bit(bits: Int, at: Int) -> Bool { ((bits >> at) & 1) == 1 }
+
+fn shuffled(size: Size, seed: u8) -> List<Int> {
+  var items = List.filled_by(size, i => Int(i)), rng = random.new(seed)
+  rng.shuffle(edit items)
+  items
+}
+
+// Since every relation is tried, so in effect is every order of building the bag.
+test "every relation on four elements gets the plain answer or refusal" {
+  set_time_limit(120s)
+  for bits in 0..(1 << 16) {
+    expect_plain_list([0, 1, 2, 3], (a, b) => has_bit(bits, 4 * a + b))
+    for limit in 0..=4 {
+      expect_plain_top([0, 1, 2, 3], limit, (a, b) => has_bit(bits, 4 * a + b))
+      expect_plain_top([0, 1, 2, 3, 2], limit, (a, b) => has_bit(bits, 4 * a + b))
+    }
+  }
+}
+
+type Fault = neither_first | both_first | reversed
+
+// The usual order of numbers, except for one pair.
+fn Fault.is_before(self, low: Int, high: Int, a: Int, b: Int) -> Bool {
+  if (min(a, b), max(a, b)) != (low, high) { return a < b }
+  match self {
+    :neither_first => false
+    :both_first => true
+    :reversed => a > b
+  }
+}
+
+test "one faulty pair among 16 elements is refused just when it would decide the result" {
+  fault = each(Fault.all)
+  items = shuffled(16, each(1, 2, 3))
+  for high in 0..16 {
+    for low in 0..high {
+      expect_plain_list(items, (a, b) => fault.is_before(low, high, a, b))
+      for limit in 0..=17 {
+        expect_plain_top(items, limit, (a, b) => fault.is_before(low, high, a, b))
+      }
+    }
+  }
+}
+
+test "a large bag refuses a circle through its first place" {
+  numbers = Bag<Int>.of(shuffled(101, each(1, 2, 3)))
+  limit = each(1, 2, 20, 101)
+
+  // As with sequence numbers that wrap around, each comes before the next fifty.
+  expect numbers.entries_with((a, b) => 1 <= (b - a).floor_mod(101) <= 50) fails TiedElements {}
+  expect numbers.most_common_with(
+    limit,
+    (a, b) => 1 <= (b - a).floor_mod(101) <= 50,
+  ) fails TiedElements {}
+
+  for high in 2..101 {
+    fault = Fault.reversed
+    expect numbers.entries_with((a, b) => fault.is_before(0, high, a, b)) fails TiedElements {}
+    expect numbers.most_common_with(
+      limit,
+      (a, b) => fault.is_before(0, high, a, b),
+    ) fails TiedElements {}
+  }
+}
+
+test "a large bag accepts an ordering that's only faulty below the last place" (seed: u8) {
+  items = shuffled(300, seed)
+  for limit in [1, 17, 39, 40, 41, 300] {
+    // From 40 up, these put neither of two numbers first, and then both.
+    expect_plain_top(items, limit, (a, b) => min(a, 40) < min(b, 40))
+    expect_plain_top(items, limit, (a, b) => min(a, 40) <= min(b, 40))
+  }
+}
+
+test "ties by <= below the last place don't move the cutoff" {
+  expect_plain_top(shuffled(300, 9), each(1, 17, 39, 40), (a, b) => min(a, 40) <= min(b, 40))
+}
+
+test "a large bag takes <= to mean <" (seed: u8, limit: u8) {
+  expect_plain_list(shuffled(100, seed), (a, b) => a <= b)
+  expect_plain_top(shuffled(100, seed), limit, (a, b) => a <= b)
+}
+
 test "the number of comparisons follows the documented costs" {
   allows_equal = each(false, true)
   distinct = 4096
@@ -29,4 +150,13 @@ test "the number of comparisons follows the documented costs" {
   })
 
   expect comparisons < 6 * distinct
+
+  comparisons = 0
+  _ = numbers.entries_with((a, b) => {
+    comparisons += 1
+    a < b or (allows_equal and a == b)
+  })
+
+  // A sort takes about log2(4096) = 12 for each element, and checking it takes 4.
+  expect comparisons < 20 * distinct
 }
