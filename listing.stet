@@ -37,14 +37,26 @@ pub fn Bag.entries<T: Key + Ordered + Copy + Owned>(self) -> List<Entry<T>> {
 
 // The same, in your own order. As in a sort, `before(a, b)` says whether a comes first.
 pub fn Bag.entries_with(self, before: fn(T, T) -> Bool) -> List<Entry<T>> fails TiedElements {
-  claim if succeeds { @agrees_with(result) and @is_all_in(result) }
-  claim if is_total_order(before) {
-    succeeds and result.strictly_sorted((a, b) => before(a.element, b.element))
+  claim if succeeds {
+    @agrees_with(result) and @is_all_in(result) and result.size == @distinct_count()
   }
+
+  claim if succeeds and @hides_no_circle(before) {
+    result.strictly_sorted((a, b) => before(a.element, b.element))
+  }
+
+  claim if @is_ordered_by(before) { succeeds }
 
   var entries = @unordered_entries()
   entries.sort_with((a, b) => before(a.element, b.element))
   if not is_in_order(entries, (a, b) => before(a.element, b.element)) { fail TiedElements {} }
+  prove @agrees_with(entries)
+  prove if @is_transitive(before) {
+    entries.strictly_sorted((a, b) => before(a.element, b.element))
+  } by {
+    neighbors_settle_all(entries, (a, b) => comes_first(a.element, b.element, before))
+  }
+
   entries
 }
 
@@ -60,7 +72,11 @@ pub fn Bag.most_common<T: Key + Ordered + Copy + Owned>(self, limit: Int) -> Lis
 
   if limit < 0 { fail :negative_quantity }
   var ranked = @contenders(limit, (a, b) => a < b)
+  prove @leaves_out_only_lower(ranked, (a, b) => a < b)
   ranked.sort_with((a, b) => outranks(a, b, (x, y) => x < y))
+  prove @agrees_with(ranked)
+  prove @is_ranking(ranked, (a, b) => a < b)
+  proof start_of_ranking(self, ranked, min(limit, ranked.size), (a, b) => a < b)
   ranked.truncate(limit)
   ranked
 }
@@ -68,17 +84,33 @@ pub fn Bag.most_common<T: Key + Ordered + Copy + Owned>(self, limit: Int) -> Lis
 // The same, with ties in your own order.
 pub fn Bag.most_common_with(self, limit: Int, before: fn(T, T) -> Bool) -> List<Entry<T>>
     fails Refusal | TiedElements {
-  claim if limit < 0 {
-    fails :negative_quantity
-  } else if is_total_order(before) {
-    succeeds and @has_top(limit, result, before)
+  claim if limit < 0 { fails :negative_quantity } else { succeeds or fails TiedElements }
+  claim if limit >= 0 and @is_ordered_by(before) { succeeds }
+
+  // However faulty the ordering is, all that it can spoil is how ties are broken.
+  claim if succeeds {
+    result.size == min(limit, @distinct_count()) and @agrees_with(result)
   }
+
+  claim if succeeds { @has_highest_counts(result) }
+  claim if succeeds and @hides_no_circle(before) { @has_top(limit, result, before) }
+  claim if succeeds and not result.is_empty() { @is_winner(result[0].element, before) }
 
   if limit < 0 { fail Refusal.negative_quantity }
   var ranked = @contenders(limit, (a, b) => precedes(a, b, before))
+  spec unsorted = ranked
+  prove @is_shortlist(ranked, before)
   ranked.sort_with((a, b) => outranks(a, b, before))
-  if not is_in_order(ranked, (a, b) => outranks(a, b, before)) { fail TiedElements {} }
-  if @leaves_out_a_rival(ranked, before) { fail TiedElements {} }
+  proof {
+    reordering_keeps_shortlist(self, unsorted, ranked, before)
+    if @is_ordered_by(before) {
+      ranks_can_be_sorted(self, unsorted, before)
+      sorted_is_ranking(self, ranked, before)
+    }
+  }
+
+  if not @is_settled(ranked, before) { fail TiedElements {} }
+  proof start_of_ranking(self, ranked, min(limit, ranked.size), before)
   ranked.truncate(limit)
   ranked
 }
@@ -94,7 +126,8 @@ fn Bag.contenders(self, limit: Int, before: fn(T, T) -> Bool) -> List<Entry<T>> 
   }
 
   claim @agrees_with(result) and min(limit, @distinct_count()) <= result.size <= @distinct_count()
-  claim if is_total_order(before) { @leaves_out_only_lower(result, before) }
+  claim @is_shortlist(result, before)
+  claim if result.size == @distinct_count() { @is_all_in(result) }
 
   if limit == 0 { return [] }
   entries = @unordered_entries()
@@ -103,10 +136,10 @@ fn Bag.contenders(self, limit: Int, before: fn(T, T) -> Bool) -> List<Entry<T>> 
   cutoff = sorted.smallest(entries, limit, (a, b) => outranks(a, b, before))[limit - 1]
   leaders = entries.filter(entry => not outranks(cutoff, entry, before))
   prove @agrees_with(leaders)
-  prove if is_total_order(before) { @leaves_out_only_lower(leaders, before) }
+  prove if leaders.has(cutoff) { @is_cut_off_at(cutoff.element, leaders, before) }
 
-  // An ordering that goes in a circle may leave too few.
-  if leaders.size >= limit { leaders } else { entries }
+  // `smallest` promises nothing about its choice, and a faulty ordering may make it leave too few.
+  if limit <= leaders.size < entries.size and leaders.has(cutoff) { leaders } else { entries }
 }
 
 fn outranks<T>(a: Entry<T>, b: Entry<T>, before: fn(T, T) -> Bool) -> Bool {
@@ -123,9 +156,46 @@ fn Bag.unordered_entries(self) -> List<Entry<T>> {
 // tie. This also makes `<=` mean the same as `<`.
 fn precedes<T>(a: T, b: T, before: fn(T, T) -> Bool) -> Bool { before(a, b) and not before(b, a) }
 
+// Checks that the user's ordering bears out the sorted contenders.
+fn Bag.is_settled(self, ranked: [Entry<T>], before: fn(T, T) -> Bool) -> Bool {
+  proved require @agrees_with(ranked) and @is_shortlist(ranked, before)
+  proved require ranked.size <= @distinct_count()
+  proved require if ranked.size == @distinct_count() { @is_all_in(ranked) }
+  claim if @is_ranking(ranked, before) { result }
+  claim if result { @has_highest_counts(ranked) }
+  claim if result and @hides_no_circle(before) { @is_ranking(ranked, before) }
+  claim if result and not ranked.is_empty() { @is_winner(ranked[0].element, before) }
+
+  prove if @is_ranking(ranked, before) { ranked.strictly_sorted((a, b) => outranks(a, b, before)) }
+  if not is_in_order(ranked, (a, b) => outranks(a, b, before)) { return false }
+  proof {
+    prove @is_chain(ranked, before)
+    prove every i in 1..ranked.size { @ranks_above(ranked[0].element, ranked[i].element, before) }
+    prove if ranked.size <= max_fully_checked {
+      ranked.strictly_sorted((a, b) => @ranks_above(a.element, b.element, before))
+    }
+
+    chain_has_highest_counts(self, ranked, before)
+    if @is_transitive(before) { chain_is_ranking(self, ranked, before) }
+  }
+
+  not @leaves_out_a_rival(ranked, before)
+}
+
 // Checks a sort's work, since a sort gives no sign that its ordering was faulty. In a long list,
 // this misses a circle that agrees with each pair of neighbors and leaves out the first item.
 fn is_in_order<T>(items: [T], before: fn(T, T) -> Bool) -> Bool {
+  claim if items.strictly_sorted(before) { result }
+  claim if result {
+    every i in 1..items.size { comes_first(items[i - 1], items[i], before) }
+  }
+
+  claim if result {
+    every i in 1..items.size { comes_first(items[0], items[i], before) }
+  }
+
+  claim if result and items.size <= max_fully_checked { items.strictly_sorted(before) }
+
   every j in 1..items.size {
     if items.size <= max_fully_checked {
       every i in 0..j { precedes(items[i], items[j], before) }
@@ -138,6 +208,17 @@ fn is_in_order<T>(items: [T], before: fn(T, T) -> Bool) -> Bool {
 // Says whether an element that isn't listed has as good a right to a place as one that is. In a
 // large bag, only the first place is checked.
 fn Bag.leaves_out_a_rival(self, ranked: [Entry<T>], before: fn(T, T) -> Bool) -> Bool {
+  proved require @agrees_with(ranked) and @has_highest_counts(ranked)
+  proved require if ranked.size == @distinct_count() { @is_all_in(ranked) }
+  claim result == not every i in 0..ranked.size {
+    if i == 0 or @distinct_count() <= max_fully_checked {
+      every element: T {
+        ranked.any(entry => entry.element == element)
+          or @ranks_above(ranked[i].element, element, before)
+      }
+    }
+  }
+
   if ranked.size == @distinct_count() { return false }
   places = if @distinct_count() <= max_fully_checked { ranked.size } else { 1 }
   ranked.first_items(places).any(leader => {
@@ -176,6 +257,67 @@ pub spec fn is_total_order<T: Key>(before: fn(T, T) -> Bool) -> Bool {
   }
 }
 
+// The same, for just the elements that the bag holds.
+pub spec fn Bag.is_ordered_by(self, before: fn(T, T) -> Bool) -> Bool {
+  @is_transitive(before) and every a: T {
+    every b: T {
+      if @count(a) > 0 and @count(b) > 0 {
+        if a == b { not before(a, b) } else { before(a, b) != before(b, a) }
+      }
+    }
+  }
+}
+
+// The ordering puts a before b, and doesn't also say the opposite.
+pub spec fn comes_first<T: Exact>(a: T, b: T, before: fn(T, T) -> Bool) -> Bool {
+  before(a, b) and not before(b, a)
+}
+
+// Among the bag's elements, if a comes before b and b before c, then a comes before c.
+pub spec fn Bag.is_transitive(self, before: fn(T, T) -> Bool) -> Bool {
+  every a: T {
+    every b: T {
+      every c: T {
+        if @count(a) > 0 and @count(b) > 0 and @count(c) > 0 {
+          if comes_first(a, b, before) and comes_first(b, c, before) { comes_first(a, c, before) }
+        }
+      }
+    }
+  }
+}
+
+// Either the ordering has no circle, or the bag is small enough that any which matters is found.
+pub spec fn Bag.hides_no_circle(self, before: fn(T, T) -> Bool) -> Bool {
+  @distinct_count() <= max_fully_checked or @is_transitive(before)
+}
+
+// The counts never rise, and no element that's left out is more common than one that's listed.
+pub spec fn Bag.has_highest_counts(self, entries: [Entry<T>]) -> Bool {
+  entries.sorted((a, b) => a.count > b.count) and every element: T {
+    entries.any(entry => entry.element == element)
+      or entries.all(entry => entry.count >= @count(element))
+  }
+}
+
+// The element ranks above every other.
+pub spec fn Bag.is_winner(self, element: T, before: fn(T, T) -> Bool) -> Bool {
+  every other: T { other == element or @ranks_above(element, other, before) }
+}
+
+// The entries are none of the bag, or all of it, or all down to one of them.
+spec fn Bag.is_shortlist(self, entries: [Entry<T>], before: fn(T, T) -> Bool) -> Bool {
+  entries.size == 0
+    or @is_all_in(entries)
+    or any cutoff in entries { @is_cut_off_at(cutoff.element, entries, before) }
+}
+
+// The entries leave out just those of the bag's elements that rank below the cutoff.
+spec fn Bag.is_cut_off_at(self, cutoff: T, entries: [Entry<T>], before: fn(T, T) -> Bool) -> Bool {
+  every element: T {
+    entries.any(entry => entry.element == element) != @ranks_above(cutoff, element, before)
+  }
+}
+
 // The entries are the bag's `limit` most common elements.
 pub spec fn Bag.has_top(self, limit: Int, entries: [Entry<T>], before: fn(T, T) -> Bool) -> Bool {
   entries.size == min(limit, @distinct_count())
@@ -197,5 +339,5 @@ pub spec fn Bag.leaves_out_only_lower(self, entries: [Entry<T>], before: fn(T, T
 }
 
 pub spec fn Bag.ranks_above(self, a: T, b: T, before: fn(T, T) -> Bool) -> Bool {
-  @count(a) > @count(b) or (@count(a) == @count(b) and before(a, b))
+  @count(a) > @count(b) or (@count(a) == @count(b) and comes_first(a, b, before))
 }

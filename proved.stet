@@ -65,6 +65,22 @@ pub fn use_with_int_and_text(number: Int, word: Text) {
   use_everything(word)
 }
 
+// The same goes for closures. A set of pairs can stand for any ordering of a bag, however faulty.
+pub fn use_with_any_ordering(
+  numbers: Bag<Int>,
+  number_order: Set<(Int, Int)>,
+  words: Bag<Text>,
+  word_order: Set<(Text, Text)>,
+  limit: Int,
+) {
+  use_ordering(numbers, limit, (x, y) => number_order.has((x, y)))
+  use_ordering(words, limit, (x, y) => word_order.has((x, y)))
+}
+
+fn use_ordering<T: Key + Copy + Owned>(a: Bag<T>, limit: Int, before: fn(T, T) -> Bool) {
+  _ = (a.entries_with(before), a.most_common_with(limit, before))
+}
+
 fn use_everything<T: Key + Ordered + Copy + Owned>(element: T) {
   var a = Bag<T>.of([element])
   b = Bag<T>.of_counts([(element, 2)])

@@ -1,0 +1,124 @@
+// The lemmas behind listing.stet's claims. They show what follows from checking just the neighbors
+// in a sorted list, with no trust in the ordering or in the sort.
+
+part of bag
+
+// Each entry ranks above the next.
+spec fn Bag.is_chain(self, entries: [Entry<T>], before: fn(T, T) -> Bool) -> Bool {
+  every i in 1..entries.size {
+    @ranks_above(entries[i - 1].element, entries[i].element, before)
+  }
+}
+
+proof fn neighbors_settle_all<T: Exact>(items: [T], related: fn(T, T) -> Bool) {
+  require every i in 1..items.size { related(items[i - 1], items[i]) }
+  require every a in items {
+    every b in items {
+      every c in items {
+        if related(a, b) and related(b, c) { related(a, c) }
+      }
+    }
+  }
+
+  claim every j in 0..items.size {
+    every i in 0..j { related(items[i], items[j]) }
+  }
+
+  if items.size > 1 { neighbors_settle_all(items[..items.size - 1], related) }
+}
+
+proof fn reordering_keeps_shortlist<T: Key + Copy + Owned>(
+  bag: Bag<T>,
+  from: [Entry<T>],
+  to: [Entry<T>],
+  before: fn(T, T) -> Bool,
+) {
+  require is_permutation(to, from), bag.agrees_with(from), bag.is_shortlist(from, before)
+  claim bag.agrees_with(to)
+  claim bag.is_shortlist(to, before)
+  claim if bag.is_all_in(from) { bag.is_all_in(to) }
+
+  prove every element: T {
+    from.any(entry => entry.element == element) == to.any(entry => entry.element == element)
+  }
+}
+
+// The cutoff ranks above none of a shortlist, so a chain has to end with it.
+proof fn chain_ends_at_cutoff<T: Key + Copy + Owned>(
+  bag: Bag<T>,
+  entries: [Entry<T>],
+  before: fn(T, T) -> Bool,
+) {
+  require entries.size > 0,
+    bag.agrees_with(entries),
+    bag.is_shortlist(entries, before),
+    bag.is_chain(entries, before)
+  claim every element: T {
+    entries.any(entry => entry.element == element)
+      or bag.ranks_above(entries[entries.size - 1].element, element, before)
+  }
+
+  prove every i in 0..entries.size - 1 {
+    not bag.is_cut_off_at(entries[i].element, entries, before)
+  } by {
+    prove bag.ranks_above(entries[i].element, entries[i + 1].element, before)
+  }
+}
+
+proof fn chain_has_highest_counts<T: Key + Copy + Owned>(
+  bag: Bag<T>,
+  entries: [Entry<T>],
+  before: fn(T, T) -> Bool,
+) {
+  require bag.agrees_with(entries), bag.is_shortlist(entries, before), bag.is_chain(entries, before)
+  claim bag.has_highest_counts(entries)
+
+  neighbors_settle_all(entries, (a, b) => a.count >= b.count)
+  if entries.size > 0 { chain_ends_at_cutoff(bag, entries, before) }
+}
+
+proof fn chain_is_ranking<T: Key + Copy + Owned>(
+  bag: Bag<T>,
+  entries: [Entry<T>],
+  before: fn(T, T) -> Bool,
+) {
+  require bag.agrees_with(entries), bag.is_shortlist(entries, before), bag.is_chain(entries, before)
+  require bag.is_transitive(before)
+  claim bag.is_ranking(entries, before)
+
+  neighbors_settle_all(entries, (a, b) => bag.ranks_above(a.element, b.element, before))
+  if entries.size > 0 { chain_ends_at_cutoff(bag, entries, before) }
+}
+
+proof fn ranks_can_be_sorted<T: Key + Copy + Owned>(
+  bag: Bag<T>,
+  entries: [Entry<T>],
+  before: fn(T, T) -> Bool,
+) {
+  require bag.agrees_with(entries), bag.is_ordered_by(before)
+  claim is_strict_weak_order(entries, (a, b) => outranks(a, b, before))
+}
+
+proof fn sorted_is_ranking<T: Key + Copy + Owned>(
+  bag: Bag<T>,
+  entries: [Entry<T>],
+  before: fn(T, T) -> Bool,
+) {
+  require bag.agrees_with(entries), bag.is_shortlist(entries, before), bag.is_ordered_by(before)
+  require entries.sorted((a, b) => outranks(a, b, before))
+  claim bag.is_ranking(entries, before)
+
+  chain_is_ranking(bag, entries, before)
+}
+
+proof fn start_of_ranking<T: Key + Copy + Owned>(
+  bag: Bag<T>,
+  entries: [Entry<T>],
+  size: Int,
+  before: fn(T, T) -> Bool,
+) {
+  require 0 <= size <= entries.size, bag.agrees_with(entries)
+  claim bag.agrees_with(entries[..size])
+  claim if bag.has_highest_counts(entries) { bag.has_highest_counts(entries[..size]) }
+  claim if bag.is_ranking(entries, before) { bag.is_ranking(entries[..size], before) }
+}
