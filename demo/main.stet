@@ -19,7 +19,17 @@ fn run_warehouse() {
 
   stock.add("nut", -5) catch refusal { Console.print("Refused: {refusal}") }
   for entry in stock.most_common(2) { Console.print("In stock: {entry.count} of {entry.element}") }
+
+  restocked = stock.sum(order.difference(stock))
+  labels = restocked.entries_with(is_shorter).map(entry => entry.element)
+  Console.print("After a delivery, the shelves hold {labels.join(", ")}")
+  for entry in order.most_common_with(1, is_shorter) {
+    Console.print("Pack first: {entry.count} of {entry.element}")
+  }
 }
+
+// Names of one length are in alphabetical order, so that no two tie.
+fn is_shorter(a: Text, b: Text) -> Bool { a.size < b.size or (a.size == b.size and a < b) }
 
 fn main() {
   play_word("retlest", "street")

@@ -12,5 +12,7 @@ test "the demo plays two words and checks an order" {
     `Refused: a quantity can't be negative`,
     `In stock: 5000000000 of bolt`,
     `In stock: 40 of nut`,
+    `After a delivery, the shelves hold nut, bolt, hinge, washer`,
+    `Pack first: 100 of nut`,
   ]
 }

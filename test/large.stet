@@ -53,6 +53,9 @@ fn main() {
     a.distinct_count() == distinct
   })
 
+  names = List.filled_by(distinct, i => name_of(i))
+  timed("of", () => Bag<Text>.of(names).total() == distinct)
+  timed("of_counts", () => Bag<Text>.of_counts(names.map(name => (name, trillion))) == a)
   timed("sum", () => a.sum(b).total() == i128(distinct) * 3 * trillion)
   timed("union", () => a.union(b).total() == i128(half) * 5 * trillion)
   timed("intersection", () => a.intersection(b).total() == i128(half) * trillion)
