@@ -1,6 +1,6 @@
 // The laws that relate several calls. This file is only here for its proofs, and the package's
 // users can't import it.
-import ./bag { Bag, Entry }
+import ./bag { Bag, Entry, is_total_order }
 
 pub proof fn same_contents_are_equal<T: Key + Copy + Owned>(a: Bag<T>, b: Bag<T>) {
   claim (a == b) == every element: T { a.count(element) == b.count(element) }
@@ -58,6 +58,87 @@ proof fn entries_are_shared<T: Key + Copy + Owned>(
   claim every entry in of_a { of_b.has(entry) }
 }
 
+// Nor does asking for the most common.
+pub proof fn equal_bags_rank_alike<T: Key + Ordered + Copy + Owned>(
+  a: Bag<T>,
+  b: Bag<T>,
+  limit: Int,
+) {
+  require a == b, limit >= 0
+  claim a.most_common(limit) == b.most_common(limit)
+
+  only_one_top(a, b, limit, a.most_common(limit), b.most_common(limit), (x, y) => x < y)
+}
+
+// Even with a faulty ordering, I never get two different answers from equal bags, unless it has a
+// circle and they're large.
+pub proof fn equal_bags_never_disagree<T: Key + Copy + Owned>(
+  a: Bag<T>,
+  b: Bag<T>,
+  limit: Int,
+  before: fn(T, T) -> Bool,
+) {
+  require a == b, limit == 1 or a.hides_no_circle(before)
+  claim if a.most_common_with(limit, before) returns of_a
+      and b.most_common_with(limit, before) returns of_b {
+    of_a == of_b
+  }
+
+  if a.most_common_with(limit, before) returns of_a
+      and b.most_common_with(limit, before) returns of_b {
+    prove every element: T { a.count(element) == b.count(element) }
+    prove a.distinct_count() == b.distinct_count()
+    prove if a.is_transitive(before) { b.is_transitive(before) }
+    only_one_top(a, b, limit, of_a, of_b, before)
+  }
+}
+
+proof fn only_one_top<T: Key + Copy + Owned>(
+  a: Bag<T>,
+  b: Bag<T>,
+  limit: Int,
+  of_a: [Entry<T>],
+  of_b: [Entry<T>],
+  before: fn(T, T) -> Bool,
+) {
+  require a == b, a.has_top(limit, of_a, before), b.has_top(limit, of_b, before)
+  claim of_a == of_b
+
+  prove every element: T { a.count(element) == b.count(element) }
+  prove of_a.size == of_b.size
+
+  rankings_start_alike(a, of_a, of_b, of_a.size, before)
+}
+
+// At the first place where two rankings differed, each one's entry would rank above the other's.
+proof fn rankings_start_alike<T: Key + Copy + Owned>(
+  a: Bag<T>,
+  one: [Entry<T>],
+  other: [Entry<T>],
+  size: Int,
+  before: fn(T, T) -> Bool,
+) {
+  require a.agrees_with(one), a.is_ranking(one, before), size <= one.size
+  require a.agrees_with(other), a.is_ranking(other, before), size <= other.size
+  claim every i in 0..size { one[i] == other[i] }
+
+  if size > 0 {
+    rankings_start_alike(a, one, other, size - 1, before)
+    x = one[size - 1].element
+    y = other[size - 1].element
+    prove x == y or a.ranks_above(x, y, before)
+    prove x == y or a.ranks_above(y, x, before)
+  }
+}
+
+// The `_with` calls accept a total order for any bag, and follow it exactly.
+pub proof fn total_order_suits_every_bag<T: Key + Copy + Owned>(
+  a: Bag<T>,
+  before: fn(T, T) -> Bool,
+) {
+  claim if is_total_order(before) { a.is_ordered_by(before) and a.hides_no_circle(before) }
+}
+
 // Generic code is only proved for the types that it's used with, and otherwise for Int. So these
 // use every call and law with both Int and Text.
 pub fn use_with_int_and_text(number: Int, word: Text) {
@@ -79,6 +160,12 @@ pub fn use_with_any_ordering(
 
 fn use_ordering<T: Key + Copy + Owned>(a: Bag<T>, limit: Int, before: fn(T, T) -> Bool) {
   _ = (a.entries_with(before), a.most_common_with(limit, before))
+
+  // These steps are only here to have the laws proved for this ordering.
+  proof {
+    equal_bags_never_disagree(a, a, 1, before)
+    total_order_suits_every_bag(a, before)
+  }
 }
 
 fn use_everything<T: Key + Ordered + Copy + Owned>(element: T) {
@@ -99,6 +186,7 @@ fn use_everything<T: Key + Ordered + Copy + Owned>(element: T) {
     difference_undoes_sum(a, b)
     shortfall_is_what_is_missing(a, b)
     equal_bags_list_alike(a, a)
+    equal_bags_rank_alike(a, a, 1)
     if a.has_exactly([element]) { bag.each_element_counts_once(a, [element]) }
   }
 }
