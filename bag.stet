@@ -67,6 +67,11 @@ pub fn Bag.of_counts(pairs: [(T, Int)]) -> Bag<T> fails Refusal {
     every element: T { result.count(element) == quantity_in(pairs, element) }
   }
 
+  // The refusal is for the first pair that can't be added.
+  spec first_negative = pairs.find_where(pair => pair.1 < 0) else pairs.size
+  claim (fails :overflow)
+    == any element: T { quantity_in(pairs[..first_negative], element) > max_count }
+
   var bag = Bag<T>.new()
   for done, (element, quantity) in pairs {
     invariant every other: T { bag.count(other) == quantity_in(pairs[..done], other) }

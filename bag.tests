@@ -65,6 +65,11 @@ test "making a bag refuses a negative quantity or an overflow" {
   expect Bag<Int>.of_counts([(7, max_count), (8, 1), (7, 1)]) fails :overflow
 }
 
+test "making a bag reports the first pair that it can't add" {
+  expect Bag<Int>.of_counts([(7, max_count), (7, 1), (8, -1)]) fails :overflow
+  expect Bag<Int>.of_counts([(7, max_count), (8, -1), (7, 1)]) fails :negative_quantity
+}
+
 test "bags with the same contents are equal, however they were built" {
   var roundabout = Bag.of([9, 3, 2, 1, 1])
   _ = roundabout.remove(9)
