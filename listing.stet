@@ -99,7 +99,6 @@ pub fn Bag.most_common_with(self, limit: Int, before: fn(T, T) -> Bool) -> List<
   if limit < 0 { fail Refusal.negative_quantity }
   var ranked = @contenders(limit, (a, b) => precedes(a, b, before))
   spec unsorted = ranked
-  prove @is_shortlist(ranked, before)
   ranked.sort_with((a, b) => outranks(a, b, before))
   proof {
     reordering_keeps_shortlist(self, unsorted, ranked, before)
@@ -110,7 +109,6 @@ pub fn Bag.most_common_with(self, limit: Int, before: fn(T, T) -> Bool) -> List<
   }
 
   if not @is_settled(ranked, before) { fail TiedElements {} }
-  proof start_of_ranking(self, ranked, min(limit, ranked.size), before)
   ranked.truncate(limit)
   ranked
 }

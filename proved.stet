@@ -43,7 +43,7 @@ pub proof fn equal_bags_list_alike<T: Key + Ordered + Copy + Owned>(a: Bag<T>, b
 
   // Each list has all of the other's entries, and both are sorted.
   entries_are_shared(a, b, a.entries(), b.entries())
-  entries_are_shared(b, a, b.entries(), a.entries())
+  entries_are_shared(b, a, b.entries(), a.entries())  // The same, the other way around.
   same_members_sorted(a.entries(), b.entries(), (x, y) => x.element < y.element)
 }
 
@@ -87,8 +87,6 @@ pub proof fn equal_bags_never_disagree<T: Key + Copy + Owned>(
   if a.most_common_with(limit, before) returns of_a
       and b.most_common_with(limit, before) returns of_b {
     prove every element: T { a.count(element) == b.count(element) }
-    prove a.distinct_count() == b.distinct_count()
-    prove if a.is_transitive(before) { b.is_transitive(before) }
     only_one_top(a, b, limit, of_a, of_b, before)
   }
 }

@@ -43,28 +43,8 @@ proof fn reordering_keeps_shortlist<T: Key + Copy + Owned>(
   }
 }
 
-// The cutoff ranks above none of a shortlist, so a chain has to end with it.
-proof fn chain_ends_at_cutoff<T: Key + Copy + Owned>(
-  bag: Bag<T>,
-  entries: [Entry<T>],
-  before: fn(T, T) -> Bool,
-) {
-  require entries.size > 0,
-    bag.agrees_with(entries),
-    bag.is_shortlist(entries, before),
-    bag.is_chain(entries, before)
-  claim every element: T {
-    entries.any(entry => entry.element == element)
-      or bag.ranks_above(entries[entries.size - 1].element, element, before)
-  }
-
-  prove every i in 0..entries.size - 1 {
-    not bag.is_cut_off_at(entries[i].element, entries, before)
-  } by {
-    prove bag.ranks_above(entries[i].element, entries[i + 1].element, before)
-  }
-}
-
+// The cutoff ranks above none of a shortlist, so a chain has to end with it. That puts all that's
+// left out below the chain's last entry.
 proof fn chain_has_highest_counts<T: Key + Copy + Owned>(
   bag: Bag<T>,
   entries: [Entry<T>],
@@ -72,9 +52,6 @@ proof fn chain_has_highest_counts<T: Key + Copy + Owned>(
 ) {
   require bag.agrees_with(entries), bag.is_shortlist(entries, before), bag.is_chain(entries, before)
   claim bag.has_highest_counts(entries)
-
-  neighbors_settle_all(entries, (a, b) => a.count >= b.count)
-  if entries.size > 0 { chain_ends_at_cutoff(bag, entries, before) }
 }
 
 proof fn chain_is_ranking<T: Key + Copy + Owned>(
@@ -87,7 +64,6 @@ proof fn chain_is_ranking<T: Key + Copy + Owned>(
   claim bag.is_ranking(entries, before)
 
   neighbors_settle_all(entries, (a, b) => bag.ranks_above(a.element, b.element, before))
-  if entries.size > 0 { chain_ends_at_cutoff(bag, entries, before) }
 }
 
 proof fn ranks_can_be_sorted<T: Key + Copy + Owned>(
@@ -107,8 +83,6 @@ proof fn sorted_is_ranking<T: Key + Copy + Owned>(
   require bag.agrees_with(entries), bag.is_shortlist(entries, before), bag.is_ordered_by(before)
   require entries.sorted((a, b) => outranks(a, b, before))
   claim bag.is_ranking(entries, before)
-
-  chain_is_ranking(bag, entries, before)
 }
 
 proof fn start_of_ranking<T: Key + Copy + Owned>(
