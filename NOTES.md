@@ -4,6 +4,9 @@
 - **How does the user bring an ordering?** It's the element type's own `<`, or else a function that's
   passed to the call that lists elements, since a variant has no `<`. A bag doesn't store one, so two
   bags can never disagree about it. Which elements are the same is always decided by `==`.
+- **Should a faulty ordering be refused at any cost?** Ruling out a circle takes a comparison of every
+  pair. The costs in README.md were kept, so that's only done for up to 16 distinct elements. In a
+  larger bag, a circle below the first place can still make equal bags give different lists.
 - **What if more copies are removed than the bag holds?** SPEC.md only says that difference stops at
   zero. `remove` does the same, and returns how many copies it really took.
 - **What counts as overflow?** Here it's one element's count passing the largest Int. The total of
@@ -20,6 +23,8 @@
    with a bag and then subtracting it gives me back the original.
 6. The most common elements come first, and ties are in element order.
 7. A trillion copies cost no more time or memory than one does.
+8. A faulty ordering never gets me a wrong count, or a rarer element ahead of a more common one in
+   `most_common_with`. If it's transitive or the bag is small, I get the one right list or a refusal.
 
 ## Other rules
 - `of_counts` refuses a negative quantity even if other pairs would make up for it, and reports the

@@ -48,7 +48,10 @@ A negative quantity or k fails with `:negative_quantity`. A count that would pas
 ## Elements and their order
 An element can be anything that can be a Map's key, which rules out floats. `entries`, `most_common` and printing use its `<`, which integers, texts and tuples have, and so does a record that says `is Ordered`.
 
-For another order, or a type with no `<`, pass your own to `entries_with(before)` or `most_common_with(k, before)`. It has to tell different elements apart. If a tie would decide the result, the call fails with `TiedElements`.
+For another order, or a type with no `<`, pass your own to `entries_with(before)` or `most_common_with(k, before)`. It has to keep two rules:
+
+- **Of two different elements, exactly one comes first.** If neither does, or both do, and that would decide the result, the call fails with `TiedElements`. That catches the slip `x.0 < y.0 or x.1 < y.1`. Writing `<=` for `<` is fine.
+- **It's transitive:** if a comes before b and b before c, then a comes before c, so it never goes in a circle. In a bag of up to 16 distinct elements (`max_fully_checked`), a breach that would decide the result fails in the same way. In a larger bag, checking every pair would take n² time, so only the first place is compared with everything. **A circle further down can go unnoticed there,** and equal bags may then give different lists.
 
 ```stet
 import local/bag { Bag }
@@ -66,18 +69,27 @@ fn main() {
 ```
 
 ## What's proved
-These are proved for bags of Int and of Text, and for calls that return.
+These are proved for bags of Int and of Text, and for calls that return. They take the claims of Stet's own Map and sorts as given.
 
 - Every stored count is positive, and two bags are equal exactly when all their counts are.
 - Making a bag, adding and removing give exactly the counts above, and leave other elements alone.
-- A negative quantity or an overflow is refused and leaves the bag as it was. No other quantity is refused.
+- A negative quantity or an overflow is refused and leaves the bag as it was. No other quantity is refused. `of_counts` gives the refusal for its first bad pair.
+- `distinct_count` is the number of elements that have a copy in the bag, and `total` is the sum of the stored counts.
 - Sum, union, intersection, difference and `fits_in` give the answers above.
 - Union and intersection ignore order and grouping, and each distributes over the other. If a sum isn't refused, subtracting the same bag gives back the original.
 - `entries` lists every element once, in order and with its count, so equal bags give the same list.
-- `most_common` returns the right number of entries with their true counts, from the highest down and with ties in element order. Nothing that it leaves out ranks above anything that it returns.
-- The `_with` calls list and rank in the same way, with `>` as the ordering.
+- `most_common` returns the right number of entries with their true counts, from the highest down and with ties in element order. Nothing that it leaves out ranks above anything that it returns, and equal bags give the same list.
+
+The `_with` calls check their answer against your ordering on every call, and refuse it if that fails. These are proved for any ordering, however faulty, that always says the same of the same two elements.
+
+- An answer has the right size and true counts, and no element twice. In `most_common_with`, the counts go from the highest down, and nothing that's left out has a higher one.
+- The first entry of `most_common_with` ranks above every other element.
+- If the ordering is transitive on the bag's elements, or there are at most 16, an answer is wholly in your order. `most_common_with` then leaves out only what ranks lower, and never gives two different lists for equal bags. That covers `<=` and "shorter first".
+- An ordering isn't refused if it keeps both rules on the bag's elements, and puts none before itself.
 
 ## What's only tested
-- Other element types and orderings: a variant with an ordering of its own, against plain tables of counts, and Chars, bytes and a record.
-- Refusing an ordering that has ties, and the printed form of a bag.
-- Costs. test/large.stet runs the calls on a million distinct elements with a trillion copies of each. Combining two such bags takes about 0.2 s, and finding the ten most common about 15 ms.
+- Other element types: a variant with an ordering of its own, against plain tables of counts, and Chars, bytes and a record.
+- Accepting `<=`, or an ordering whose faults don't decide the result. tests/orderings.tests compares every relation on four elements, and faulty orderings of up to 300, with a plain version.
+- That `entries_with` refuses a circle through the first place of a bag with more than 16 elements.
+- The printed form of a bag.
+- Costs. test/large.stet runs the calls on a million distinct elements with a trillion copies of each. It also times a small bag against such a one, on each side of an intersection. Combining two large bags takes about 0.2 s. Finding the ten most common takes about 20 ms, or 35 ms with an ordering of your own to check.

@@ -35,7 +35,8 @@ pub fn Bag.entries<T: Key + Ordered + Copy + Owned>(self) -> List<Entry<T>> {
   entries
 }
 
-// The same, in your own order. As in a sort, `before(a, b)` says whether a comes first.
+// The same, in your own order. As in a sort, `before(a, b)` says whether a comes first. It has to
+// be transitive, which is only checked in full for up to `max_fully_checked` elements.
 pub fn Bag.entries_with(self, before: fn(T, T) -> Bool) -> List<Entry<T>> fails TiedElements {
   claim if succeeds {
     @agrees_with(result) and @is_all_in(result) and result.size == @distinct_count()
@@ -284,7 +285,7 @@ pub spec fn Bag.is_transitive(self, before: fn(T, T) -> Bool) -> Bool {
   }
 }
 
-// Either the ordering has no circle, or the bag is small enough that any which matters is found.
+// Either the ordering is transitive, or the bag is small enough to check every pair that matters.
 pub spec fn Bag.hides_no_circle(self, before: fn(T, T) -> Bool) -> Bool {
   @distinct_count() <= max_fully_checked or @is_transitive(before)
 }

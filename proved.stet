@@ -70,8 +70,8 @@ pub proof fn equal_bags_rank_alike<T: Key + Ordered + Copy + Owned>(
   only_one_top(a, b, limit, a.most_common(limit), b.most_common(limit), (x, y) => x < y)
 }
 
-// Even with a faulty ordering, I never get two different answers from equal bags, unless it has a
-// circle and they're large.
+// Even with a faulty ordering, I never get two different answers from equal bags, unless they're
+// large and it isn't transitive.
 pub proof fn equal_bags_never_disagree<T: Key + Copy + Owned>(
   a: Bag<T>,
   b: Bag<T>,
