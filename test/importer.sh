@@ -27,3 +27,45 @@ fn main() {
   Console.print("{top.map(entry => entry.element)}")
 }
 END
+
+# What's proved of the package is proved here, so no call may leave its user anything to prove. The
+# prover can't read an ordering that logs or edits, so any proof that depended on one would fail.
+expect_release '2 2 5 true' <<'END'
+must not panic
+
+import local/bag { Bag }
+
+data Part { name: Text, sizes: List<Int> }
+Part is Ordered
+
+fn is_later(a: Part, b: Part) -> Bool {
+  Log.line("comparing two parts")
+  a > b
+}
+
+fn main() {
+  bolt = Part { name: "bolt", sizes: [4, 6] }
+  nut = Part { name: "nut", sizes: [4] }
+  var parts = Bag<Part>.of([bolt, nut])
+  parts.add(nut, 4)
+  _ = parts.remove(nut)
+  spares = Bag<Part>.of_counts([(bolt, 2)])
+  _ = "{parts.sum(spares).union(parts).intersection(parts).difference(Bag<Part>.new())}"
+  _ = (parts.count(nut), parts.has(nut), parts.is_empty(), parts.fits_in(spares), parts == spares)
+  _ = (parts.entries(), parts.most_common(1))
+  _ = (parts.entries_with(is_later), parts.most_common_with(1, is_later))
+
+  var has_compared = false
+  listed = parts.entries_with((a, b) => {
+    has_compared = true
+    a > b
+  })
+
+  _ = parts.most_common_with(1, (a, b) => {
+    has_compared = true
+    a > b
+  })
+
+  Console.print("{listed.size} {parts.distinct_count()} {parts.total()} {has_compared}")
+}
+END
