@@ -1,4 +1,7 @@
 // Lists a bag's elements. This is the only code that needs them to have an order.
+//
+// The helpers' claims say `if` where they might have a `proved require`. Each program that imports
+// the package would have to prove one again for its own ordering, and often couldn't.
 
 part of bag
 
@@ -115,18 +118,12 @@ pub fn Bag.most_common_with(self, limit: Int, before: fn(T, T) -> Bool) -> List<
 }
 
 // Returns the top `limit` entries, and any that tie with the last of them, in no order. Finding
-// them takes linear time, and leaves little to sort.
+// them takes linear time, and leaves little to sort. The ordering has to be strict, since
+// `smallest` can choose wrongly if an item comes before itself, as it does with `<=`.
 fn Bag.contenders(self, limit: Int, before: fn(T, T) -> Bool) -> List<Entry<T>> {
   require limit >= 0
-
-  // `smallest` can choose wrongly if an item comes before itself, as it does with `<=`.
-  proved require every a: T {
-    every b: T { not (before(a, b) and before(b, a)) }
-  }
-
-  claim @agrees_with(result) and min(limit, @distinct_count()) <= result.size <= @distinct_count()
-  claim @is_shortlist(result, before)
-  claim if result.size == @distinct_count() { @is_all_in(result) }
+  claim @includes(result) and result.size >= min(limit, @distinct_count())
+  claim if is_strict(before) { @is_shortlist(result, before) }
 
   if limit == 0 { return [] }
   entries = @unordered_entries()
@@ -135,7 +132,9 @@ fn Bag.contenders(self, limit: Int, before: fn(T, T) -> Bool) -> List<Entry<T>> 
   cutoff = sorted.smallest(entries, limit, (a, b) => outranks(a, b, before))[limit - 1]
   leaders = entries.filter(entry => not outranks(cutoff, entry, before))
   prove @agrees_with(leaders)
-  prove if leaders.has(cutoff) { @is_cut_off_at(cutoff.element, leaders, before) }
+  prove if is_strict(before) and leaders.has(cutoff) {
+    @is_cut_off_at(cutoff.element, leaders, before)
+  }
 
   // `smallest` promises nothing about its choice, and a faulty ordering may make it leave too few.
   if limit <= leaders.size < entries.size and leaders.has(cutoff) { leaders } else { entries }
@@ -157,25 +156,31 @@ fn precedes<T>(a: T, b: T, before: fn(T, T) -> Bool) -> Bool { before(a, b) and 
 
 // Checks that the user's ordering bears out the sorted contenders.
 fn Bag.is_settled(self, ranked: [Entry<T>], before: fn(T, T) -> Bool) -> Bool {
-  proved require @agrees_with(ranked) and @is_shortlist(ranked, before)
-  proved require ranked.size <= @distinct_count()
-  proved require if ranked.size == @distinct_count() { @is_all_in(ranked) }
-  claim if @is_ranking(ranked, before) { result }
-  claim if result { @has_highest_counts(ranked) }
-  claim if result and @hides_no_circle(before) { @is_ranking(ranked, before) }
-  claim if result and not ranked.is_empty() { @is_winner(ranked[0].element, before) }
+  spec are_contenders = @includes(ranked) and @is_shortlist(ranked, before)
 
-  prove if @is_ranking(ranked, before) { ranked.strictly_sorted((a, b) => outranks(a, b, before)) }
+  claim if are_contenders and @is_ranking(ranked, before) { result }
+  claim if are_contenders and result { @has_highest_counts(ranked) }
+  claim if are_contenders and result and @hides_no_circle(before) { @is_ranking(ranked, before) }
+  claim if are_contenders and result and not ranked.is_empty() {
+    @is_winner(ranked[0].element, before)
+  }
+
+  prove if are_contenders and @is_ranking(ranked, before) {
+    ranked.strictly_sorted((a, b) => outranks(a, b, before))
+  }
+
   if not is_in_order(ranked, (a, b) => outranks(a, b, before)) { return false }
   proof {
-    prove @is_chain(ranked, before)
-    prove every i in 1..ranked.size { @ranks_above(ranked[0].element, ranked[i].element, before) }
-    prove if ranked.size <= max_fully_checked {
-      ranked.strictly_sorted((a, b) => @ranks_above(a.element, b.element, before))
-    }
+    if are_contenders {
+      prove @is_chain(ranked, before)
+      prove every i in 1..ranked.size { @ranks_above(ranked[0].element, ranked[i].element, before) }
+      prove if ranked.size <= max_fully_checked {
+        ranked.strictly_sorted((a, b) => @ranks_above(a.element, b.element, before))
+      }
 
-    chain_has_highest_counts(self, ranked, before)
-    if @is_transitive(before) { chain_is_ranking(self, ranked, before) }
+      chain_has_highest_counts(self, ranked, before)
+      if @is_transitive(before) { chain_is_ranking(self, ranked, before) }
+    }
   }
 
   not @leaves_out_a_rival(ranked, before)
@@ -207,13 +212,13 @@ fn is_in_order<T>(items: [T], before: fn(T, T) -> Bool) -> Bool {
 // Says whether an element that isn't listed has as good a right to a place as one that is. In a
 // large bag, only the first place is checked.
 fn Bag.leaves_out_a_rival(self, ranked: [Entry<T>], before: fn(T, T) -> Bool) -> Bool {
-  proved require @agrees_with(ranked) and @has_highest_counts(ranked)
-  proved require if ranked.size == @distinct_count() { @is_all_in(ranked) }
-  claim result == not every i in 0..ranked.size {
-    if i == 0 or @distinct_count() <= max_fully_checked {
-      every element: T {
-        ranked.any(entry => entry.element == element)
-          or @ranks_above(ranked[i].element, element, before)
+  claim if @includes(ranked) and @has_highest_counts(ranked) {
+    result == not every i in 0..ranked.size {
+      if i == 0 or @distinct_count() <= max_fully_checked {
+        every element: T {
+          ranked.any(entry => entry.element == element)
+            or @ranks_above(ranked[i].element, element, before)
+        }
       }
     }
   }
@@ -242,6 +247,20 @@ pub spec fn Bag.is_all_in(self, entries: [Entry<T>]) -> Bool {
     if @count(element) > 0 {
       any entry in entries { entry.element == element }
     }
+  }
+}
+
+// The entries are some of the bag's own, or all of them if there are as many.
+spec fn Bag.includes(self, entries: [Entry<T>]) -> Bool {
+  @agrees_with(entries)
+    and entries.size <= @distinct_count()
+    and if entries.size == @distinct_count() { @is_all_in(entries) }
+}
+
+// The ordering never puts each of two elements before the other, or one before itself.
+spec fn is_strict<T: Key>(before: fn(T, T) -> Bool) -> Bool {
+  every a: T {
+    every b: T { not (before(a, b) and before(b, a)) }
   }
 }
 
