@@ -134,6 +134,15 @@ test "ties by <= below the last place don't move the cutoff" {
   expect_plain_top(shuffled(300, 9), each(1, 17, 39, 40), (a, b) => min(a, 40) <= min(b, 40))
 }
 
+// From 17 up, numbers that are next to each other are too close to call.
+fn is_clearly_less(a: Int, b: Int) -> Bool { a < b and (a < 17 or b - a > 1) }
+
+test "close calls below the last place aren't refused, however the bag was built" {
+  jumbled = [3, 6, 15, 8, 12, 7, 13, 4, 9, 19, 18, 5, 2, 0, 17, 11, 1, 14, 16, 10]
+  expect_plain_top(jumbled.sorted(), 17, is_clearly_less)
+  expect_plain_top(jumbled, 17, is_clearly_less)
+}
+
 test "a large bag takes <= to mean <" (seed: u8, limit: u8) {
   expect_plain_list(shuffled(100, seed), (a, b) => a <= b)
   expect_plain_top(shuffled(100, seed), limit, (a, b) => a <= b)
