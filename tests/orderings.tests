@@ -143,6 +143,27 @@ test "close calls below the last place aren't refused, however the bag was built
   expect_plain_top(jumbled, 17, is_clearly_less)
 }
 
+test "nothing that an ordering says below the last place changes the answer" (seed: u8) {
+  var rng = random.new(seed)
+  for _ in 0..50 {
+    size = 1 + rng.below(80)
+    limit = rng.below(size + 1)
+
+    // The first few numbers have a second copy, so that counts decide some of the places.
+    var items = List.filled_by(size + rng.below(limit + 1), i => i % size)
+    rng.shuffle(edit items)
+
+    // A coin decides each answer about two numbers that miss out, or about a number and itself.
+    says = List.filled_by(size * size, at => {
+      (a, b) = (at / size, at % size)
+      if a == b or min(a, b) >= limit { rng.below(2) == 0 } else { a < b }
+    })
+
+    top = Bag<Int>.of(items).most_common_with(limit, (a, b) => says[a * size + b])
+    expect top.map(entry => entry.element) == List.filled_by(limit, i => Int(i))
+  }
+}
+
 test "a large bag takes <= to mean <" (seed: u8, limit: u8) {
   expect_plain_list(shuffled(100, seed), (a, b) => a <= b)
   expect_plain_top(shuffled(100, seed), limit, (a, b) => a <= b)
