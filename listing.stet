@@ -118,8 +118,8 @@ pub fn Bag.most_common_with(self, limit: Int, before: fn(T, T) -> Bool) -> List<
 }
 
 // Returns the top `limit` entries, and any that tie with the last of them, in no order. Finding
-// them takes linear time, and leaves little to sort. The ordering has to be strict, since
-// `smallest` can choose wrongly if an item comes before itself, as it does with `<=`.
+// them takes linear time, and leaves little to sort. The ordering has to be strict, since with `<=`
+// the cutoff would outrank itself and whatever ties with it.
 fn Bag.contenders(self, limit: Int, before: fn(T, T) -> Bool) -> List<Entry<T>> {
   require limit >= 0
   claim @includes(result) and result.size >= min(limit, @distinct_count())
@@ -129,15 +129,42 @@ fn Bag.contenders(self, limit: Int, before: fn(T, T) -> Bool) -> List<Entry<T>> 
   entries = @unordered_entries()
   if limit >= entries.size { return entries }
 
-  cutoff = sorted.smallest(entries, limit, (a, b) => outranks(a, b, before))[limit - 1]
-  leaders = entries.filter(entry => not outranks(cutoff, entry, before))
+  var cutoff = sorted.smallest(entries, limit, (a, b) => outranks(a, b, before))[limit - 1]
+  var leaders = entries.filter(entry => not outranks(cutoff, entry, before))
+  if leaders.size != limit {
+    // The ordering is faulty. That can mislead `smallest` even if it's only below the last place.
+    cutoff = last_place(entries, limit, before)
+    leaders = entries.filter(entry => not outranks(cutoff, entry, before))
+  }
+
   prove @agrees_with(leaders)
   prove if is_strict(before) and leaders.has(cutoff) {
     @is_cut_off_at(cutoff.element, leaders, before)
   }
 
-  // `smallest` promises nothing about its choice, and a faulty ordering may make it leave too few.
+  // An ordering that's faulty higher up may still leave too few.
   if limit <= leaders.size < entries.size and leaders.has(cutoff) { leaders } else { entries }
+}
+
+// Finds the last of the top `limit` entries. It can take n log(limit) time, but no answer about two
+// entries that both miss out can make it drop one that belongs.
+fn last_place<T: Copy + Owned>(
+  entries: [Entry<T>],
+  limit: Int,
+  before: fn(T, T) -> Bool,
+) -> Entry<T> {
+  require 0 < limit <= entries.size
+
+  // The best so far, with the worst of them on top.
+  var best = Heap.of(copy entries[..limit], (a, b) => outranks(b, a, before))
+  for entry in entries[limit..] {
+    worst = best.peek() else panic("the heap has `limit` entries")
+    if outranks(entry, worst, before) {
+      best.replace_first(entry, (a, b) => outranks(b, a, before))
+    }
+  }
+
+  best.peek() else panic("the heap has `limit` entries")
 }
 
 fn outranks<T>(a: Entry<T>, b: Entry<T>, before: fn(T, T) -> Bool) -> Bool {
