@@ -74,6 +74,11 @@ fn main() {
     a.most_common_with(10, (x, y) => x <= y)[9].element == name_of(9)
   })
 
+  // Only a limit in between would show a cost of n times k.
+  timed("most_common_with of 50,000", () => {
+    a.most_common_with(50_000, (x, y) => x < y)[49_999].element == name_of(49_999)
+  })
+
   timed("most_common_with of all", () => {
     a.most_common_with(distinct, (x, y) => x < y)[half].element == name_of(half)
   })
