@@ -4,9 +4,17 @@
 - **How does the user bring an ordering?** It's the element type's own `<`, or else a function that's
   passed to the call that lists elements, since a variant has no `<`. A bag doesn't store one, so two
   bags can never disagree about it. Which elements are the same is always decided by `==`.
-- **Should a faulty ordering be refused at any cost?** Ruling out a circle takes a comparison of every
-  pair. The costs in README.md were kept, so that's only done for up to 16 distinct elements. In a
-  larger bag, a circle below the first place can still make equal bags give different lists.
+- **Should a faulty ordering be refused at any cost?** Ruling out a circle means comparing each place
+  in the answer with every element. That's only done for up to 16 distinct elements, and for the
+  first place of a larger bag. So with "cheapest first, but by name if the prices are within 5", two
+  equal bags of 17 elements with tied counts gave different top tens in 9% of trials. Checking every
+  place, by raising `max_fully_checked`, ends that. The top ten of a million tied elements then takes
+  about 100 ms and not 40, but a whole list takes n² time: 280 ms and not 1 for 10,000 elements. A
+  middle way is to check the first 16 places of any bag, which settles every top 16.
+- **Does "any ordered type" include floats?** Here it doesn't, since a float can't be a Map's key, and
+  a NaN isn't equal to itself. A Decimal works. A caller could also store a float's `bits()`.
+- **Should a printed bag quote its texts?** It doesn't, so a bag of the one text `a: 1, b` prints just
+  as a bag of `a` and `b` does. Quoting would tell them apart, but change what README.md shows.
 - **What if more copies are removed than the bag holds?** SPEC.md only says that difference stops at
   zero. `remove` does the same, and returns how many copies it really took.
 - **What counts as overflow?** Here it's one element's count passing the largest Int. The total of
@@ -25,6 +33,8 @@
 7. A trillion copies cost no more time or memory than one does.
 8. A faulty ordering never gets me a wrong count, or a rarer element ahead of a more common one in
    `most_common_with`. If it's transitive or the bag is small, I get the one right list or a refusal.
+   A fault among elements that all rank below the last place never gets me a refusal.
+9. Using the package never stops me from releasing my program, whatever my ordering calls.
 
 ## Other rules
 - `of_counts` refuses a negative quantity even if other pairs would make up for it, and reports the

@@ -51,7 +51,9 @@ An element can be anything that can be a Map's key, which rules out floats. `ent
 For another order, or a type with no `<`, pass your own to `entries_with(before)` or `most_common_with(k, before)`. It has to keep two rules:
 
 - **Of two different elements, exactly one comes first.** If neither does, or both do, and that would decide the result, the call fails with `TiedElements`. That catches the slip `x.0 < y.0 or x.1 < y.1`. Writing `<=` for `<` is fine.
-- **It's transitive:** if a comes before b and b before c, then a comes before c, so it never goes in a circle. In a bag of up to 16 distinct elements (`max_fully_checked`), a breach that would decide the result fails in the same way. In a larger bag, checking every pair would take n² time, so only the first place is compared with everything. **A circle further down can go unnoticed there,** and equal bags may then give different lists.
+- **It's transitive:** if a comes before b and b before c, then a comes before c, so it never goes in a circle. In a bag of up to 16 distinct elements (`max_fully_checked`), a breach that would decide the result fails in the same way. In a larger bag, checking every pair would take n² time, so only the first place is compared with everything. **A breach further down can go unnoticed there.** Equal bags may then give different lists, or one may be refused and the other not. The usual cause is a tolerance, as in "cheapest first, but by name if the prices are within 5".
+
+A fault among elements that all rank below the last place is harmless, and `most_common_with` gives its answer. It may take n log k time to find, and a refusal may take n log n.
 
 ```stet
 import local/bag { Bag }
@@ -89,7 +91,8 @@ The `_with` calls check their answer against your ordering on every call, and re
 
 ## What's only tested
 - Other element types: a variant with an ordering of its own, against plain tables of counts, and Chars, bytes and a record.
-- Accepting `<=`, or an ordering whose faults don't decide the result. tests/orderings.tests compares every relation on four elements, and faulty orderings of up to 300, with a plain version.
+- Accepting `<=`, or an ordering whose faults don't decide the result. tests/orderings.tests compares every relation on four elements, and faulty orderings of up to 300, with a plain version. It also draws orderings that are random below the last place.
+- That using the package leaves your program nothing to prove, even if its ordering logs or edits something. test/importer.sh releases such a program.
 - That `entries_with` refuses a circle through the first place of a bag with more than 16 elements.
 - The printed form of a bag.
 - Costs. test/large.stet runs the calls on a million distinct elements with a trillion copies of each. It also times a small bag against such a one, on each side of an intersection. Combining two large bags takes about 0.2 s. Finding the ten most common takes about 20 ms, or 35 ms with an ordering of your own to check.
