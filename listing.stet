@@ -49,6 +49,15 @@ pub fn Bag.entries_with(self, before: fn(T, T) -> Bool) -> List<Entry<T>> fails 
     result.strictly_sorted((a, b) => before(a.element, b.element))
   }
 
+  // Whatever the ordering, each of the first places comes before all the later ones.
+  claim if succeeds {
+    every j in 0..result.size {
+      every i in 0..min(j, max_fully_checked) {
+        comes_first(result[i].element, result[j].element, before)
+      }
+    }
+  }
+
   claim if @is_ordered_by(before) { succeeds }
 
   var entries = @unordered_entries()
@@ -97,6 +106,10 @@ pub fn Bag.most_common_with(self, limit: Int, before: fn(T, T) -> Bool) -> List<
   }
 
   claim if succeeds { @has_highest_counts(result) }
+  claim if succeeds {
+    @is_ranking(result[..min(result.size, max_fully_checked)], before)
+  }
+
   claim if succeeds and @hides_no_circle(before) { @has_top(limit, result, before) }
   claim if succeeds and not result.is_empty() { @is_winner(result[0].element, before) }
 

@@ -70,15 +70,15 @@ pub proof fn equal_bags_rank_alike<T: Key + Ordered + Copy + Owned>(
   only_one_top(a, b, limit, a.most_common(limit), b.most_common(limit), (x, y) => x < y)
 }
 
-// Even with a faulty ordering, I never get two different answers from equal bags, unless they're
-// large and it isn't transitive.
+// Even with a faulty ordering, I never get two different answers from equal bags, unless it isn't
+// transitive and the answers have over 16 places.
 pub proof fn equal_bags_never_disagree<T: Key + Copy + Owned>(
   a: Bag<T>,
   b: Bag<T>,
   limit: Int,
   before: fn(T, T) -> Bool,
 ) {
-  require a == b, limit == 1 or a.hides_no_circle(before)
+  require a == b, limit <= 16 or a.hides_no_circle(before)
   claim if a.most_common_with(limit, before) returns of_a
       and b.most_common_with(limit, before) returns of_b {
     of_a == of_b

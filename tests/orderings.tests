@@ -40,15 +40,17 @@ fn expect_plain_list(items: [Int], before: fn(Int, Int) -> Bool) {
   }
 }
 
-fn expect_plain_top(items: [Int], limit: Int, before: fn(Int, Int) -> Bool) {
+fn plain_top(items: [Int], limit: Int, before: fn(Int, Int) -> Bool) -> List<Int>? {
   var counts = Map<Int, Int>()
   for item in items { counts.increment(item) }
-  answer = winners(counts.keys(), limit, (a, b) => {
+  winners(counts.keys(), limit, (a, b) => {
     counts[a] > counts[b] or (counts[a] == counts[b] and before(a, b))
   })
+}
 
+fn expect_plain_top(items: [Int], limit: Int, before: fn(Int, Int) -> Bool) {
   numbers = Bag<Int>.of(items)
-  if answer is some(expected) {
+  if plain_top(items, limit, before) is some(expected) {
     expect numbers.most_common_with(limit, before).map(entry => entry.element) == expected
   } else {
     expect numbers.most_common_with(limit, before) fails TiedElements {}
@@ -118,6 +120,58 @@ test "a large bag refuses a circle through its first place" {
       limit,
       (a, b) => fault.is_before(0, high, a, b),
     ) fails TiedElements {}
+  }
+}
+
+test "a large bag notices one faulty pair in any of its first 16 places" {
+  fault = each(Fault.all)
+  items = shuffled(each(17, 18, 24), 1)
+  for low in 0..16 {
+    for high in low + 1..items.size {
+      expect_plain_list(items, (a, b) => fault.is_before(low, high, a, b))
+      for limit in [low, low + 1, 16, 17, items.size] {
+        expect_plain_top(items, limit, (a, b) => fault.is_before(low, high, a, b))
+      }
+    }
+  }
+}
+
+// The plain answer doesn't depend on how the bag was built, so equal bags have to agree.
+test "any ordering gets the plain answer or refusal, down to the 16th place" (seed: u64) {
+  var rng = random.new(seed)
+  for _ in 0..10 {
+    size = 1 + rng.below(60)
+
+    // Half of the bags have some second copies, so that counts decide some of the places.
+    var items = List.filled_by(size, i => Int(i))
+    for _ in 0..rng.below(2) * rng.below(size) { items.push(rng.below(size)) }
+    rng.shuffle(edit items)
+
+    // Coins decide the answers about a few pairs, or about many, from some number up.
+    var says = List.filled_by(size * size, at => at / size < at % size)
+    from = rng.below(min(size, 20))
+    for _ in 0..rng.below(if rng.below(2) == 0 { 4 } else { size * size }) {
+      (a, b) = (from + rng.below(size - from), from + rng.below(size - from))
+      says[a * size + b] = rng.below(2) == 0
+      says[b * size + a] = rng.below(2) == 0
+    }
+
+    expect_plain_to_16th_place(items, (a, b) => says[a * size + b])
+  }
+}
+
+// Leaves out just the calls whose first unsettled place is below the 16th, which may go either way.
+fn expect_plain_to_16th_place(items: [Int], before: fn(Int, Int) -> Bool) {
+  elements = Set.of(items).keys()
+  if winners(elements, 16, before) is none or winners(elements, elements.size, before) is not none {
+    expect_plain_list(elements, before)
+  }
+
+  for limit in 0..=16 { expect_plain_top(items, limit, before) }
+  for limit in [17, 25, elements.size] {
+    if plain_top(items, 16, before) is none or plain_top(items, limit, before) is not none {
+      expect_plain_top(items, limit, before)
+    }
   }
 }
 
