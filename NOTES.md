@@ -4,13 +4,6 @@
 - **How does the user bring an ordering?** It's the element type's own `<`, or else a function that's
   passed to the call that lists elements, since a variant has no `<`. A bag doesn't store one, so two
   bags can never disagree about it. Which elements are the same is always decided by `==`.
-- **Should a faulty ordering be refused at any cost?** Ruling out a circle means comparing each place
-  in the answer with every element. That's only done for up to 16 distinct elements, and for the
-  first place of a larger bag. So with "cheapest first, but by name if the prices are within 5", two
-  equal bags of 17 elements with tied counts gave different top tens in 9% of trials. Checking every
-  place, by raising `max_fully_checked`, ends that. The top ten of a million tied elements then takes
-  about 100 ms and not 40, but a whole list takes n² time: 280 ms and not 1 for 10,000 elements. A
-  middle way is to check the first 16 places of any bag, which settles every top 16.
 - **Does "any ordered type" include floats?** Here it doesn't, since a float can't be a Map's key, and
   a NaN isn't equal to itself. A Decimal works. A caller could also store a float's `bits()`.
 - **Should a printed bag quote its texts?** It doesn't, so a bag of the one text `a: 1, b` prints just
@@ -32,9 +25,13 @@
 6. The most common elements come first, and ties are in element order.
 7. A trillion copies cost no more time or memory than one does.
 8. A faulty ordering never gets me a wrong count, or a rarer element ahead of a more common one in
-   `most_common_with`. If it's transitive or the bag is small, I get the one right list or a refusal.
-   A fault among elements that all rank below the last place never gets me a refusal.
+   `most_common_with`. If it's transitive, I get the one right list or a refusal.
 9. Using the package never stops me from releasing my program, whatever my ordering calls.
+10. A place is settled if one element ranks above every other that has no earlier place. The `_with`
+    calls answer if all the places that I ask for are settled, and refuse if any of the answer's first
+    16 isn't, in a bag of any size.
+11. With any ordering that always says the same of the same two elements, equal bags give the same
+    answer for a limit of 16 or less, or both are refused.
 
 ## Other rules
 - `of_counts` refuses a negative quantity even if other pairs would make up for it, and reports the

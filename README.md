@@ -51,7 +51,11 @@ An element can be anything that can be a Map's key, which rules out floats. `ent
 For another order, or a type with no `<`, pass your own to `entries_with(before)` or `most_common_with(k, before)`. It has to keep two rules:
 
 - **Of two different elements, exactly one comes first.** If neither does, or both do, and that would decide the result, the call fails with `TiedElements`. That catches the slip `x.0 < y.0 or x.1 < y.1`. Writing `<=` for `<` is fine.
-- **It's transitive:** if a comes before b and b before c, then a comes before c, so it never goes in a circle. In a bag of up to 16 distinct elements (`max_fully_checked`), a breach that would decide the result fails in the same way. In a larger bag, checking every pair would take n² time, so only the first place is compared with everything. **A breach further down can go unnoticed there.** Equal bags may then give different lists, or one may be refused and the other not. The usual cause is a tolerance, as in "cheapest first, but by name if the prices are within 5".
+- **It's transitive:** if a comes before b and b before c, then a comes before c, so it never goes in a circle. The usual cause of one is a tolerance, as in "cheapest first, but by name if the prices are within 5".
+
+A place is *settled* if one element ranks above every other that has no earlier place. If all the places that you ask for are settled, you get the answer. If any of its first 16 (`max_fully_checked`) isn't, the call fails with `TiedElements`, in a bag of any size. So for a limit of 16 or less, equal bags give the same answer or are both refused. That check calls your ordering up to 32 times for each element.
+
+**A circle below the 16th place can go unnoticed,** since checking every place would take n² time. Equal bags may then give lists that differ below that place, or one may be refused and the other not.
 
 A fault among elements that all rank below the last place is harmless, and `most_common_with` gives its answer. It may take n log k time to find, and a refusal may take n log n.
 
@@ -85,14 +89,13 @@ These are proved for bags of Int and of Text, and for calls that return. They ta
 The `_with` calls check their answer against your ordering on every call, and refuse it if that fails. These are proved for any ordering, however faulty, that always says the same of the same two elements.
 
 - An answer has the right size and true counts, and no element twice. In `most_common_with`, the counts go from the highest down, and nothing that's left out has a higher one.
-- The first entry of `most_common_with` ranks above every other element.
+- Each of an answer's first 16 places is settled, and goes to the right element. So for a limit of 16 or less, `most_common_with` never gives two different lists for equal bags.
 - If the ordering is transitive on the bag's elements, or there are at most 16, an answer is wholly in your order. `most_common_with` then leaves out only what ranks lower, and never gives two different lists for equal bags. That covers `<=` and "shorter first".
 - An ordering isn't refused if it keeps both rules on the bag's elements, and puts none before itself.
 
 ## What's only tested
 - Other element types: a variant with an ordering of its own, against plain tables of counts, and Chars, bytes and a record.
-- Accepting `<=`, or an ordering whose faults don't decide the result. tests/orderings.tests compares every relation on four elements, and faulty orderings of up to 300, with a plain version. It also draws orderings that are random below the last place.
+- That you get an answer whenever the places that you ask for are settled, even with `<=` or a faulty ordering. So it's also only tested that, for a limit of 16 or less, one of two equal bags is never refused while the other answers. tests/orderings.tests compares every relation on four elements, random ones on up to 60, and faulty orderings of up to 300, with a plain version. It also draws orderings that are random below the last place.
 - That using the package leaves your program nothing to prove, even if its ordering logs or edits something. test/importer.sh releases such a program.
-- That `entries_with` refuses a circle through the first place of a bag with more than 16 elements.
 - The printed form of a bag.
-- Costs. test/large.stet runs the calls on a million distinct elements with a trillion copies of each. It also times a small bag against such a one, on each side of an intersection. Combining two large bags takes about 0.2 s. Finding the ten most common takes about 20 ms, or 35 ms with an ordering of your own to check.
+- Costs. test/large.stet runs the calls on a million distinct elements with a trillion copies of each. It also times a small bag against such a one, on each side of an intersection. Combining two large bags takes about 0.2 s. Finding the ten most common takes about 20 ms, or 100 ms with an ordering of your own to check.

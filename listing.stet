@@ -18,7 +18,7 @@ TiedElements is Shown {
 }
 
 // Only comparing every pair can rule out a circle in a user's ordering, and that takes quadratic
-// time. So it's done for up to this many elements, where it costs no more than a few sorts.
+// time. So just this many of an answer's first places are compared with every other element.
 pub const max_fully_checked = 16
 
 // Prints as in `{a: 3, b: 1}`.
@@ -39,7 +39,7 @@ pub fn Bag.entries<T: Key + Ordered + Copy + Owned>(self) -> List<Entry<T>> {
 }
 
 // The same, in your own order. As in a sort, `before(a, b)` says whether a comes first. It has to
-// be transitive, which is only checked in full for up to `max_fully_checked` elements.
+// be transitive, which is only checked in full for the first `max_fully_checked` places.
 pub fn Bag.entries_with(self, before: fn(T, T) -> Bool) -> List<Entry<T>> fails TiedElements {
   claim if succeeds {
     @agrees_with(result) and @is_all_in(result) and result.size == @distinct_count()
@@ -201,8 +201,8 @@ fn Bag.is_settled(self, ranked: [Entry<T>], before: fn(T, T) -> Bool) -> Bool {
   claim if are_contenders and @is_ranking(ranked, before) { result }
   claim if are_contenders and result { @has_highest_counts(ranked) }
   claim if are_contenders and result and @hides_no_circle(before) { @is_ranking(ranked, before) }
-  claim if are_contenders and result and not ranked.is_empty() {
-    @is_winner(ranked[0].element, before)
+  claim if are_contenders and result {
+    @is_ranking(ranked[..min(ranked.size, max_fully_checked)], before)
   }
 
   prove if are_contenders and @is_ranking(ranked, before) {
@@ -213,9 +213,10 @@ fn Bag.is_settled(self, ranked: [Entry<T>], before: fn(T, T) -> Bool) -> Bool {
   proof {
     if are_contenders {
       prove @is_chain(ranked, before)
-      prove every i in 1..ranked.size { @ranks_above(ranked[0].element, ranked[i].element, before) }
-      prove if ranked.size <= max_fully_checked {
-        ranked.strictly_sorted((a, b) => @ranks_above(a.element, b.element, before))
+      prove every j in 0..ranked.size {
+        every i in 0..min(j, max_fully_checked) {
+          @ranks_above(ranked[i].element, ranked[j].element, before)
+        }
       }
 
       chain_has_highest_counts(self, ranked, before)
@@ -227,7 +228,7 @@ fn Bag.is_settled(self, ranked: [Entry<T>], before: fn(T, T) -> Bool) -> Bool {
 }
 
 // Checks a sort's work, since a sort gives no sign that its ordering was faulty. In a long list,
-// this misses a circle that agrees with each pair of neighbors and leaves out the first item.
+// this misses a circle that agrees with each pair of neighbors and leaves out the first places.
 fn is_in_order<T>(items: [T], before: fn(T, T) -> Bool) -> Bool {
   claim if items.strictly_sorted(before) { result }
   claim if result {
@@ -235,37 +236,31 @@ fn is_in_order<T>(items: [T], before: fn(T, T) -> Bool) -> Bool {
   }
 
   claim if result {
-    every i in 1..items.size { comes_first(items[0], items[i], before) }
+    every j in 0..items.size {
+      every i in 0..min(j, max_fully_checked) { comes_first(items[i], items[j], before) }
+    }
   }
 
-  claim if result and items.size <= max_fully_checked { items.strictly_sorted(before) }
-
   every j in 1..items.size {
-    if items.size <= max_fully_checked {
-      every i in 0..j { precedes(items[i], items[j], before) }
-    } else {
-      precedes(items[j - 1], items[j], before) and precedes(items[0], items[j], before)
-    }
+    precedes(items[j - 1], items[j], before)
+      and every i in 0..min(j - 1, max_fully_checked) { precedes(items[i], items[j], before) }
   }
 }
 
-// Says whether an element that isn't listed has as good a right to a place as one that is. In a
-// large bag, only the first place is checked.
+// Says whether an element that isn't listed has as good a right to one of the first places as the
+// entry that holds it.
 fn Bag.leaves_out_a_rival(self, ranked: [Entry<T>], before: fn(T, T) -> Bool) -> Bool {
   claim if @includes(ranked) and @has_highest_counts(ranked) {
-    result == not every i in 0..ranked.size {
-      if i == 0 or @distinct_count() <= max_fully_checked {
-        every element: T {
-          ranked.any(entry => entry.element == element)
-            or @ranks_above(ranked[i].element, element, before)
-        }
+    result == not every i in 0..min(ranked.size, max_fully_checked) {
+      every element: T {
+        ranked.any(entry => entry.element == element)
+          or @ranks_above(ranked[i].element, element, before)
       }
     }
   }
 
   if ranked.size == @distinct_count() { return false }
-  places = if @distinct_count() <= max_fully_checked { ranked.size } else { 1 }
-  ranked.first_items(places).any(leader => {
+  ranked.first_items(max_fully_checked).any(leader => {
     @counts.any((element, count) => {
       count == leader.count
         and not precedes(leader.element, element, before)

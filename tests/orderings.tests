@@ -233,7 +233,8 @@ test "the number of comparisons follows the documented costs" {
     a < b or (allows_equal and a == b)
   })
 
-  expect comparisons < 6 * distinct
+  // Checking a place takes 2 for each element, and finding all ten takes under 4.
+  expect comparisons < 24 * distinct
 
   comparisons = 0
   _ = numbers.entries_with((a, b) => {
@@ -241,6 +242,7 @@ test "the number of comparisons follows the documented costs" {
     a < b or (allows_equal and a == b)
   })
 
-  // A sort takes about log2(4096) = 12 for each element, and checking it takes 4.
-  expect comparisons < 20 * distinct
+  // A sort takes about log2(4096) = 12 for each element. Checking it takes 2 for its neighbor, and
+  // 2 for each of the first 16 places.
+  expect comparisons < 50 * distinct
 }
