@@ -6,8 +6,6 @@
   bags can never disagree about it. Which elements are the same is always decided by `==`.
 - **Does "any ordered type" include floats?** Here it doesn't, since a float can't be a Map's key, and
   a NaN isn't equal to itself. A Decimal works. A caller could also store a float's `bits()`.
-- **Should a printed bag quote its texts?** It doesn't, so a bag of the one text `a: 1, b` prints just
-  as a bag of `a` and `b` does. Quoting would tell them apart, but change what README.md shows.
 - **What if more copies are removed than the bag holds?** SPEC.md only says that difference stops at
   zero. `remove` does the same, and returns how many copies it really took.
 - **What counts as overflow?** Here it's one element's count passing the largest Int. The total of
@@ -32,6 +30,7 @@
     16 isn't, in a bag of any size.
 11. With any ordering that always says the same of the same two elements, equal bags give the same
     answer for a limit of 16 or less, or both are refused.
+12. Two different bags of texts, or of characters, never print alike.
 
 ## Other rules
 - `of_counts` refuses a negative quantity even if other pairs would make up for it, and reports the

@@ -122,7 +122,7 @@ fn pairs_of<T: Copy + Owned>(entries: [Entry<T>]) -> List<(T, Int)> {
 test "entries are in element order, however the bag was built" {
   letters = letters_of(each("banana", "nnbaaa"))
   expect pairs_of(letters.entries()) == [('a', 3), ('b', 1), ('n', 2)]
-  expect "{letters}" == "\{a: 3, b: 1, n: 2}"
+  expect "{letters}" == `{'a': 3, 'b': 1, 'n': 2}`
 }
 
 expect "{letters_of("")}" == "\{}"

@@ -21,11 +21,25 @@ TiedElements is Shown {
 // time. So just this many of an answer's first places are compared with every other element.
 pub const max_fully_checked = 16
 
-// Prints as in `{a: 3, b: 1}`.
+// Prints as in `{"a": 3, "b": 1}`.
 Bag<T: Key + Ordered + Copy + Owned + Shown> is Shown {
   fn text(self) -> Text {
-    "\{{@entries().map(entry => "{entry.element}: {entry.count}").join(", ")}}"
+    var text = "\{"
+    for at, entry in @entries() {
+      if at > 0 { text.add(", ") }
+      add_as_in_list(edit text, entry.element)
+      text.add(": {entry.count}")
+    }
+
+    text.add("}")
+    text
   }
+}
+
+// Prints an element as a list would, so a text or a character gets its quotes and escapes. A tuple
+// prints its parts in the same way, and is used here since a list of Ascii prints as one bare text.
+fn add_as_in_list<T: Shown + Copy>(edit text: Text, element: T) {
+  text.add("{(element, 0)}".trim_prefix("(").trim_suffix(", 0)"))
 }
 
 // Returns each distinct element with its count, in the order of `<`.

@@ -5,10 +5,10 @@ test "the demo plays two words and checks an order" {
   code = with Console = edit stdout, Log = FakeLog.new() { main() }
   expect code == 0
   expect stdout.out.utf8_lossy().lines() == [
-    `retlest spells street, and leaves {l: 1}`,
-    `retlest can't spell stress without {s: 2}`,
-    `The order is short of {hinge: 2, nut: 60}`,
-    `We can ship {bolt: 100, nut: 40}`,
+    `retlest spells street, and leaves {'l': 1}`,
+    `retlest can't spell stress without {'s': 2}`,
+    `The order is short of {"hinge": 2, "nut": 60}`,
+    `We can ship {"bolt": 100, "nut": 40}`,
     `Refused: a quantity can't be negative`,
     `In stock: 5000000000 of bolt`,
     `In stock: 40 of nut`,
