@@ -69,3 +69,14 @@ fn main() {
   Console.print("{listed.size} {parts.distinct_count()} {parts.total()} {has_compared}")
 }
 END
+
+# A package's records print by their parts inside it, but not always for its users.
+expect_release '[Entry { element: "to", count: 2 }, Entry { element: "be", count: 1 }]
+[Entry { element: 2, count: 2 }]' <<'END'
+import local/bag { Bag }
+
+fn main() {
+  Console.print("{Bag<Text>.of(["to", "be", "to"]).most_common(2)}")
+  Console.print("{Bag<Int>.of([1, 2, 2]).most_common(1)}")
+}
+END
