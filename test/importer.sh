@@ -80,3 +80,36 @@ fn main() {
   Console.print("{Bag<Int>.of([1, 2, 2]).most_common(1)}")
 }
 END
+
+# `check` asks no more of T than printing a bag does, so it only compiles if everything that the
+# package hands out prints for every such T.
+expect_release 'done' <<'END'
+import local/bag { Bag, Refusal, TiedElements }
+
+data Part { name: Text }
+Part is Ordered
+
+type Usd = Decimal(2)
+
+// A program's own record prints by its parts, which is the form that the package's has to match.
+data Entry<T> { element: T, count: Int }
+
+fn check<T: Key + Ordered + Copy + Owned + Shown>(element: T) {
+  pair = Bag<T>.of([element, element])
+  _ = "{pair} {Refusal.overflow} {TiedElements {}}"
+  own = Entry { element, count: 2 }
+  printed = "{pair.entries()[0]} {pair.entries()} {pair.most_common(1)}"
+  if printed != "{own} [{own}] [{own}]" { Console.print("wrong: {printed}") }
+}
+
+fn main() {
+  check<Text>("a\n\"b\"")
+  check<Char>('\'')
+  check<u8>(91)
+  check<Usd>(1.50)
+  check<List<Text>>(["a"])
+  check<(Text, Int)>(("a b", 1))
+  check(Part { name: "nut" })
+  Console.print("done")
+}
+END
