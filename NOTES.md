@@ -1,6 +1,10 @@
 # Notes
 
 ## Open questions
+- **Are two side effects of printable entries acceptable?** Stet only lets an importer print an entry
+  of Text if Entry has its own `text`, which then applies to every element type. So a log line now
+  quotes an entry, as it does a bag. And an entry whose element can't be printed alone, such as an
+  `Int?` or `()`, no longer prints. Its bag never did, and `"{(entry.element, entry.count)}"` works.
 - **How does the user bring an ordering?** It's the element type's own `<`, or else a function that's
   passed to the call that lists elements, since a variant has no `<`. A bag doesn't store one, so two
   bags can never disagree about it. Which elements are the same is always decided by `==`.
@@ -31,6 +35,7 @@
 11. With any ordering that always says the same of the same two elements, equal bags give the same
     answer for a limit of 16 or less, or both are refused.
 12. Two different bags of texts, or of characters, never print alike.
+13. Wherever I can print a bag, I can print its entries, alone or in a list.
 
 ## Other rules
 - `of_counts` refuses a negative quantity even if other pairs would make up for it, and reports the

@@ -77,6 +77,8 @@ fn main() {
 ## Printing
 A bag prints its elements in order, each with its count, as in `{-1: 1, 2: 2}`. An element prints as it does inside a list, so a text is in double quotes and a character in single ones, with a list's escapes: `{"": 1, "a\nb": 1}`, or `{' ': 1, 'a': 2}`. Two different bags of texts, or of characters, never print alike.
 
+Wherever a bag prints, so do its entries, alone or in a list, as in `[Entry { element: "to", count: 2 }]`.
+
 ## What's proved
 These are proved for bags of Int and of Text, and for calls that return. They take the claims of Stet's own Map and sorts as given.
 
@@ -100,5 +102,5 @@ The `_with` calls check their answer against your ordering on every call, and re
 - Other element types: a variant with an ordering of its own, against plain tables of counts, and Chars, bytes and a record.
 - That you get an answer whenever the places that you ask for are settled, even with `<=` or a faulty ordering. So it's also only tested that, for a limit of 16 or less, one of two equal bags is never refused while the other answers. tests/orderings.tests compares every relation on four elements, random ones on up to 60, and faulty orderings of up to 300, with a plain version. It also draws orderings that are random below the last place.
 - That using the package leaves your program nothing to prove, even if its ordering logs or edits something. test/importer.sh releases such a program.
-- The printed form of a bag. tests/printing.tests reads back bags of drawn texts, and of every character.
+- Printing. tests/printing.tests reads back bags of drawn texts, and of every character. test/importer.sh prints entries from another project.
 - Costs. test/large.stet runs the calls on a million distinct elements with a trillion copies of each. It also times a small bag against such a one, on each side of an intersection. Combining two large bags takes about 0.2 s. Finding the ten most common takes about 20 ms, or 100 ms with an ordering of your own to check.

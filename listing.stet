@@ -7,6 +7,17 @@ part of bag
 
 pub data Entry<T> { element: T, count: Count }
 
+// This is the usual form of a record. Without the line, Stet wouldn't let an importer print an
+// entry whose element holds a text or a list.
+Entry<T: Shown + Copy> is Shown {
+  fn text(self) -> Text {
+    var text = "Entry \{ element: "
+    add_as_in_list(edit text, @element)
+    text.add(", count: {@count} }")
+    text
+  }
+}
+
 // An ordering didn't settle which of two different elements comes first: it put neither first, or
 // both, or went in a circle. The answer would then have depended on how the bag was built.
 pub data TiedElements {}
