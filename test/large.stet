@@ -63,6 +63,8 @@ fn main() {
   timed("fits_in", () => a.fits_in(a) and not a.fits_in(b))
   timed("==", () => a == a and a != b)
   timed("entries", () => a.entries()[half].element == name_of(half))
+  timed("print", () => "{a}".ends_with(`"part 0999999": 1000000000000}`))
+  timed("print entries", () => "{a.entries()}".ends_with(`"part 0999999", count: 1000000000000 }]`))
   timed("most_common of 10", () => a.most_common(10)[9].element == name_of(9))
   timed("most_common of all", () => a.most_common(distinct)[half].element == name_of(half))
   timed("entries_with", () => a.entries_with((x, y) => x > y)[half].element == name_of(half - 1))
