@@ -5,15 +5,6 @@
   of Text if Entry has its own `text`, which then applies to every element type. So a log line now
   quotes an entry, as it does a bag. And an entry whose element can't be printed alone, such as an
   `Int?` or `()`, no longer prints. Its bag never did, and `"{(entry.element, entry.count)}"` works.
-- **How does the user bring an ordering?** It's the element type's own `<`, or else a function that's
-  passed to the call that lists elements, since a variant has no `<`. A bag doesn't store one, so two
-  bags can never disagree about it. Which elements are the same is always decided by `==`.
-- **Does "any ordered type" include floats?** Here it doesn't, since a float can't be a Map's key, and
-  a NaN isn't equal to itself. A Decimal works. A caller could also store a float's `bits()`.
-- **What if more copies are removed than the bag holds?** SPEC.md only says that difference stops at
-  zero. `remove` does the same, and returns how many copies it really took.
-- **What counts as overflow?** Here it's one element's count passing the largest Int. The total of
-  all the counts may be larger than that, or else a union could be refused.
 
 ## Rules that must always hold
 1. A bag holds exactly what I put in and didn't take out, and never lists an element with a count of
@@ -38,6 +29,11 @@
 13. Wherever I can print a bag, I can print its entries, alone or in a list.
 
 ## Other rules
+- Floats aren't elements. A Decimal can be one.
+- The ordering is the element type's own `<`, or a function that's passed to the call that lists
+  elements. A bag doesn't store one. Which elements are the same is always decided by `==`.
+- `remove` stops at zero, and returns how many copies it took.
+- Overflow is one element's count passing the largest Int. The total of all the counts may be larger.
 - `of_counts` refuses a negative quantity even if other pairs would make up for it, and reports the
   first pair that it can't add.
 - A bag gives memory back as its elements go, so its past size doesn't make later calls slow.

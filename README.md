@@ -46,7 +46,7 @@ The bag has n distinct elements and the other has m. No cost depends on the coun
 A negative quantity or k fails with `:negative_quantity`. A count that would pass `max_count`, which is the largest Int, fails with `:overflow`. Neither changes anything.
 
 ## Elements and their order
-An element can be anything that can be a Map's key, which rules out floats. `entries`, `most_common` and printing use its `<`, which integers, texts and tuples have, and so does a record that says `is Ordered`.
+An element can be anything that can be a Map's key, which rules out floats, so use a Decimal for a price or a measurement. `entries`, `most_common` and printing use its `<`, which integers, texts and tuples have, and so does a record that says `is Ordered`.
 
 For another order, or a type with no `<`, pass your own to `entries_with(before)` or `most_common_with(k, before)`. It has to keep two rules:
 
