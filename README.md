@@ -51,7 +51,7 @@ An element can be anything that can be a Map's key, which rules out floats, so u
 For another order, or a type with no `<`, pass your own to `entries_with(before)` or `most_common_with(k, before)`. It has to keep two rules:
 
 - **Of two different elements, exactly one comes first.** If neither does, or both do, and that would decide the result, the call fails with `TiedElements`. That catches the slip `x.0 < y.0 or x.1 < y.1`. Writing `<=` for `<` is fine.
-- **It's transitive:** if a comes before b and b before c, then a comes before c, so it never goes in a circle. The usual cause of one is a tolerance, as in "cheapest first, but by name if the prices are within 5".
+- **It's transitive:** if a comes before b and b before c, then a comes before c, so it never goes in a circle. The usual cause of a circle is a tolerance, as in "cheapest first, but by name if the prices are within 5".
 
 A place is *settled* if one element ranks above every other that has no earlier place. If all the places that you ask for are settled, you get the answer. If any of its first 16 (`max_fully_checked`) isn't, the call fails with `TiedElements`, in a bag of any size. So for a limit of 16 or less, equal bags give the same answer or are both refused. That check calls your ordering up to 32 times for each element.
 
@@ -77,7 +77,7 @@ fn main() {
 ## Printing
 A bag prints its elements in order, each with its count, as in `{-1: 1, 2: 2}`. An element prints as it does inside a list, so a text is in double quotes and a character in single ones, with a list's escapes: `{"": 1, "a\nb": 1}`, or `{' ': 1, 'a': 2}`. Two different bags of texts, or of characters, never print alike.
 
-Wherever a bag prints, so do its entries, alone or in a list, as in `[Entry { element: "to", count: 2 }]`.
+Wherever a bag prints, so do its entries, alone or in a list, as in `[Entry { element: "to", count: 2 }]`. An entry needs an element that can be printed alone, which an optional can't. A log line puts quotes around a bag or an entry.
 
 ## What's proved
 These are proved for bags of Int and of Text, and for calls that return. They take the claims of Stet's own Map and sorts as given.
