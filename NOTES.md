@@ -1,16 +1,14 @@
 # Notes
 
 ## Open questions
-- **Are two side effects of printable entries acceptable?** Stet only lets an importer print an entry
-  of Text if Entry has its own `text`, which then applies to every element type. So a log line now
-  quotes an entry, as it does a bag. And an entry whose element can't be printed alone, such as an
-  `Int?` or `()`, no longer prints. Its bag never did, and `"{(entry.element, entry.count)}"` works.
+None.
 
 ## Rules that must always hold
 1. A bag holds exactly what I put in and didn't take out, and never lists an element with a count of
    zero or less.
 2. Bags with the same contents are equal, however they were built.
-3. A negative quantity or an overflow is refused and changes nothing. No other quantity is refused.
+3. A negative quantity or an overflow is refused and changes nothing. No other quantity is refused,
+   unless I'm filling an order or building and the stock is short.
 4. For each element, sum adds the counts, union takes the larger, intersection takes the smaller,
    and difference subtracts, stopping at zero. One bag fits in another if none of its counts is larger.
 5. Union and intersection ignore order and grouping, and each distributes over the other. Summing
@@ -27,6 +25,16 @@
     answer for a limit of 16 or less, or both are refused.
 12. Two different bags of texts, or of characters, never print alike.
 13. Wherever I can print a bag, I can print its entries, alone or in a list.
+14. A delivery, an order to fill or a build happens whole, or is refused and leaves the stock as it was.
+15. Building n runs leaves just what building one run n times would, and succeeds exactly when all of
+    those would.
+16. A shortfall is exact. With it added to the stock I'm no longer short, and with one copy fewer of
+    anything in it I still am.
+17. Receiving, filling, part-filling, multiplying, building and counting runs cost what the order,
+    delivery, kit or recipe does, and never follow the size of the stock, the counts or n. They all work
+    for elements that have no order.
+18. Wherever I can print a bag, I can print a refusal for being short. It shows the shortfall as that
+    bag prints.
 
 ## Other rules
 - Floats aren't elements. A Decimal can be one.
@@ -37,3 +45,13 @@
 - `of_counts` refuses a negative quantity even if other pairs would make up for it, and reports the
   first pair that it can't add.
 - A bag gives memory back as its elements go, so its past size doesn't make later calls slow.
+- A log line puts quotes around an entry, as it does around a bag.
+- An entry whose element can't be printed alone, such as an `Int?` or `()`, doesn't print, and nor does
+  its bag. `"{(entry.element, entry.count)}"` works.
+- A part-fill takes as much of each element as there is, and is never refused.
+- A run takes out all that it uses, and then puts in what it makes. An element's need is the least that
+  the stock must start with for no run to be short of it.
+- A build is refused for the first of these that applies to any element: negative runs, a need above
+  the largest count, a stock that's short of a need, and a count that would end above the largest.
+- The count of runs ignores whether what's made would overflow. If there's no largest, it's "no limit",
+  which isn't a number.
