@@ -27,6 +27,7 @@ type Step =
   | union
   | intersect
   | subtract
+  | receive
   | swap
 
 // One count for each Color, zeros included. They're wide enough not to overflow.
@@ -99,6 +100,15 @@ test "two bags agree with plain tables of counts" (steps: List<Step>) {
       :subtract => {
         left = left.difference(right)
         left_counts = combined(left_counts, right_counts, (a, b) => if a > b { a - b } else { 0 })
+      }
+      :receive => {
+        sums = combined(left_counts, right_counts, (a, b) => a + b)
+        if sums.any(sum => sum > Int.max_value()) {
+          expect left.receive(right) fails :overflow
+        } else {
+          left.receive(right)
+          left_counts = copy sums
+        }
       }
       :swap => {
         swap(edit left, edit right)
