@@ -47,6 +47,11 @@ Bag<T: Key + Ordered + Copy + Owned + Shown> is Shown {
   }
 }
 
+// Prints as in `short of {"nut": 5}`.
+Short<T: Key + Ordered + Copy + Owned + Shown> is Shown {
+  fn text(self) -> Text { "short of {@shortfall}" }
+}
+
 // Prints an element as a list would, so a text or a character gets its quotes and escapes. A tuple
 // prints its parts in the same way, and is used here since a list of Ascii prints as one bare text.
 fn add_as_in_list<T: Shown + Copy>(edit text: Text, element: T) {

@@ -5,6 +5,11 @@
 
 part of bag
 
+// The stock hasn't enough. The shortfall has each element that's short, and by how many.
+//
+// This isn't a case of Refusal, since a new case would break every program that matches on one.
+pub data Short<T: Key + Copy + Owned> { shortfall: Bag<T> }
+
 // Adds a whole delivery to the stock, or none of it if any count would overflow.
 pub fn Bag.receive(edit self, delivery: Bag<T>) fails Refusal {
   claim if every element: T {
@@ -25,4 +30,25 @@ pub fn Bag.receive(edit self, delivery: Bag<T>) fails Refusal {
 
   if delivery.counts.any((element, count) => count > max_count - @count(element)) { fail :overflow }
   for element, count in delivery.counts { @set_count(element, @count(element) + count) }
+}
+
+// Takes a whole order out of the stock, or none of it if the stock is short.
+pub fn Bag.fill(edit self, order: Bag<T>) fails Short<T> {
+  claim succeeds == every element: T { order.count(element) <= (old self).count(element) }
+  claim if succeeds {
+    every element: T {
+      @count(element) == (old self).count(element) - order.count(element)
+    }
+  }
+
+  claim if fails Short(short) {
+    every element: T {
+      short.shortfall.count(element) == max(order.count(element) - @count(element), 0)
+    }
+  }
+
+  claim if fails { identical(self, old self) }
+
+  if not order.fits_in(self) { fail Short { shortfall: order.difference(self) } }
+  for element, count in order.counts { @set_count(element, @count(element) - count) }
 }

@@ -97,6 +97,11 @@ data Entry<T> { element: T, count: Int }
 fn check<T: Key + Ordered + Copy + Owned + Shown>(element: T) {
   pair = Bag<T>.of([element, element])
   _ = "{pair} {Refusal.overflow} {TiedElements {}}"
+  var empty = Bag<T>.new()
+  empty.fill(pair) catch short {
+    if "{short}" != "short of {pair}" { Console.print("wrong: {short}") }
+  }
+
   own = Entry { element, count: 2 }
   printed = "{pair.entries()[0]} {pair.entries()} {pair.most_common(1)}"
   if printed != "{own} [{own}] [{own}]" { Console.print("wrong: {printed}") }
@@ -111,5 +116,26 @@ fn main() {
   check<(Text, Int)>(("a b", 1))
   check(Part { name: "nut" })
   Console.print("done")
+}
+END
+
+# A refusal for being short shows its shortfall. Elements with no order can't be printed, but their
+# refusal can still be caught, or passed up through main.
+expect_release 'short of {"hinge": 2, "nut": 5}
+2 1' <<'END'
+import local/bag { Bag }
+
+type Coin = penny | dime
+
+fn main() {
+  var stock = Bag<Text>.of_counts([("bolt", 10), ("nut", 4), ("washer", 6)])
+  order = Bag<Text>.of_counts([("bolt", 3), ("hinge", 2), ("nut", 9)])
+  stock.fill(order) catch short { Console.print("{short}") }
+
+  var purse = Bag<Coin>.of([:penny, :dime])
+  purse.fill(Bag<Coin>.of([:penny]))
+  purse.fill(Bag<Coin>.of([:penny, :penny])) catch short {
+    Console.print("{short.shortfall.count(:penny)} {purse.total()}")
+  }
 }
 END

@@ -1,6 +1,6 @@
 // Compares bags with a plain table of counts, using only what a user of the package can see. The
 // elements are a variant with an ordering of its own, which the proofs don't cover.
-import bag { Bag }
+import bag { Bag, Short }
 
 // With so few elements, steps often use the same one, and counts often tie.
 type Color = red | green | blue | gray
@@ -28,6 +28,7 @@ type Step =
   | intersect
   | subtract
   | receive
+  | fill
   | swap
 
 // One count for each Color, zeros included. They're wide enough not to overflow.
@@ -108,6 +109,16 @@ test "two bags agree with plain tables of counts" (steps: List<Step>) {
         } else {
           left.receive(right)
           left_counts = copy sums
+        }
+      }
+      :fill => {
+        missing = combined(right_counts, left_counts, (a, b) => if a > b { a - b } else { 0 })
+        if missing.any(count => count > 0) {
+          expect left.fill(right) fails Short(_)
+          left.fill(right) catch short { expect_same(short.shortfall, missing) }
+        } else {
+          left.fill(right)
+          left_counts = combined(left_counts, right_counts, (a, b) => a - b)
         }
       }
       :swap => {

@@ -1,5 +1,5 @@
 // Checks the calls that move whole bags in and out of a stock.
-import bag { Bag, max_count }
+import bag { Bag, Short, max_count }
 
 fn parts(pairs: [(Text, Int)]) -> Bag<Text> { Bag<Text>.of_counts(pairs) }
 
@@ -28,4 +28,33 @@ test "a stock can receive itself" {
   var stock = small_stock()
   stock.receive(stock)
   expect stock == parts([("bolt", 20), ("nut", 8), ("washer", 12)])
+}
+
+test "filling an order takes it out of the stock, and receiving it puts it back" {
+  order = parts([("bolt", 3), ("nut", 4)])
+  var stock = small_stock()
+  stock.fill(order)
+  expect stock == parts([("bolt", 7), ("washer", 6)]) and stock.distinct_count() == 2
+  stock.receive(order)
+  expect stock == small_stock()
+}
+
+test "an order can be for nothing, or for the whole stock" {
+  var stock = small_stock()
+  stock.fill(parts([]))
+  expect stock == small_stock()
+  if each(true, false) { stock.fill(small_stock()) } else { stock.fill(stock) }
+  expect stock.is_empty()
+}
+
+test "an order that's short is refused with its whole shortfall, and changes nothing" {
+  order = parts([("bolt", 3), ("hinge", 2), ("nut", 9)])
+  var stock = small_stock()
+  expect stock.fill(order) fails Short(_)
+  stock.fill(order) catch short {
+    expect short.shortfall == parts([("hinge", 2), ("nut", 5)])
+    expect "{short}" == `short of {"hinge": 2, "nut": 5}`
+  }
+
+  expect stock == small_stock()
 }
