@@ -50,5 +50,26 @@ pub fn Bag.fill(edit self, order: Bag<T>) fails Short<T> {
   claim if fails { identical(self, old self) }
 
   if not order.fits_in(self) { fail Short { shortfall: order.difference(self) } }
-  for element, count in order.counts { @set_count(element, @count(element) - count) }
+  @take_out(order)
+}
+
+// Takes as much of an order out of the stock as there is, and returns what it took.
+pub fn Bag.part_fill(edit self, order: Bag<T>) -> Bag<T> {
+  claim every element: T {
+    result.count(element) == min(order.count(element), (old self).count(element))
+      and @count(element) == (old self).count(element) - result.count(element)
+  }
+
+  taken = order.intersection(self)
+  @take_out(taken)
+  taken
+}
+
+fn Bag.take_out(edit self, goods: Bag<T>) {
+  require goods.fits_in(self)
+  claim every element: T {
+    @count(element) == (old self).count(element) - goods.count(element)
+  }
+
+  for element, count in goods.counts { @set_count(element, @count(element) - count) }
 }

@@ -29,6 +29,7 @@ type Step =
   | subtract
   | receive
   | fill
+  | part_fill
   | swap
 
 // One count for each Color, zeros included. They're wide enough not to overflow.
@@ -120,6 +121,11 @@ test "two bags agree with plain tables of counts" (steps: List<Step>) {
           left.fill(right)
           left_counts = combined(left_counts, right_counts, (a, b) => a - b)
         }
+      }
+      :part_fill => {
+        taken = combined(left_counts, right_counts, (a, b) => if a < b { a } else { b })
+        expect_same(left.part_fill(right), taken)
+        left_counts = combined(left_counts, taken, (a, b) => a - b)
       }
       :swap => {
         swap(edit left, edit right)

@@ -58,3 +58,12 @@ test "an order that's short is refused with its whole shortfall, and changes not
 
   expect stock == small_stock()
 }
+
+test "part-filling takes as much of an order as there is" {
+  var stock = small_stock()
+  expect stock.part_fill(parts([])).is_empty()
+  expect stock == small_stock()
+  taken = stock.part_fill(parts([("bolt", 3), ("hinge", 2), ("nut", 9)]))
+  expect taken == parts([("bolt", 3), ("nut", 4)])
+  expect stock == parts([("bolt", 7), ("washer", 6)])
+}
