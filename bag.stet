@@ -204,6 +204,29 @@ pub fn Bag.sum(self, other: Bag<T>) -> Bag<T> fails Refusal {
   sum
 }
 
+// Returns a bag with each count multiplied by the factor.
+pub fn Bag.times(self, factor: Int) -> Bag<T> fails Refusal {
+  claim if factor < 0 {
+    fails :negative_quantity
+  } else if every element: T { @count(element) * factor <= max_count } {
+    succeeds
+  } else {
+    fails :overflow
+  }
+
+  claim if succeeds {
+    every element: T { result.count(element) == @count(element) * factor }
+  }
+
+  if factor < 0 { fail :negative_quantity }
+  var product = Bag<T>.new()
+  for element, count in @counts {
+    product.set_count(element, count.checked_mul(factor) else fail :overflow)
+  }
+
+  product
+}
+
 // Returns a bag with the larger count of each element.
 pub fn Bag.union(self, other: Bag<T>) -> Bag<T> {
   claim every element: T {

@@ -110,6 +110,20 @@ test "only a sum can overflow" {
   expect full.difference(full).is_empty() and full.fits_in(full)
 }
 
+test "multiplying scales each count, until one would overflow" {
+  kit = Bag<Text>.of_counts([("bolt", 2), ("nut", 1)])
+  expect kit.times(3) == Bag<Text>.of_counts([("bolt", 6), ("nut", 3)])
+  expect kit.times(0) == Bag<Text>.new()
+  most = (1 << 62) - 1
+  expect kit.times(most) == Bag<Text>.of_counts([("bolt", max_count - 1), ("nut", most)])
+  expect kit.times(most + 1) fails :overflow
+}
+
+test "an empty bag can be multiplied by anything but a negative number" {
+  expect Bag<Text>.new().times(max_count).is_empty()
+  expect Bag<Text>.new().times(each(-1, Int.min_value())) fails :negative_quantity
+}
+
 // A variant has no `<`, so its bags are listed with an ordering of the user's.
 type Coin = penny | nickel | dime
 

@@ -23,6 +23,7 @@ fn Quantity.value(self) -> Int {
 type Step =
   | add(Color, Quantity)
   | remove(Color, Quantity)
+  | times(Quantity)
   | sum
   | union
   | intersect
@@ -81,6 +82,17 @@ test "two bags agree with plain tables of counts" (steps: List<Step>) {
         removed = min(left_counts[Int(color)], i128(quantity.value()))
         expect left.remove(color, quantity.value()) == removed
         left_counts[Int(color)] -= removed
+      }
+      :times(factor) => {
+        products = combined(left_counts, [i128(factor.value()); 4], (a, b) => a * b)
+        if factor.value() < 0 {
+          expect left.times(factor.value()) fails :negative_quantity
+        } else if products.any(product => product > Int.max_value()) {
+          expect left.times(factor.value()) fails :overflow
+        } else {
+          left = left.times(factor.value())
+          left_counts = copy products
+        }
       }
       :sum => {
         sums = combined(left_counts, right_counts, (a, b) => a + b)
