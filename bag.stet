@@ -8,7 +8,7 @@ must only panic explicitly
 
 import sorted
 
-part listing, orders, proofs/ranking
+part listing, orders, recipes, proofs/ranking
 
 // The most copies of one element that a bag can hold.
 pub const max_count: Int = Int.max_value()
