@@ -20,6 +20,87 @@ Limit is Shown {
   }
 }
 
+// Builds all the runs, one after another, or none of them. Like an order, a build checks every
+// element before it changes any.
+pub fn Bag.build(edit self, recipe: Recipe<T>, runs: Int) fails Refusal | Short<T> {
+  spec before = old self
+
+  claim if runs < 0 {
+    fails :negative_quantity
+  } else if any element: T { recipe.need(element, runs) > max_count } {
+    fails :overflow
+  } else if any element: T { recipe.need(element, runs) > before.count(element) } {
+    fails Short(_)
+  } else if any element: T {
+    before.count(element) + recipe.gain(element, runs) > max_count
+  } {
+    fails :overflow
+  } else {
+    succeeds
+  }
+
+  claim if succeeds {
+    every element: T {
+      @count(element) == before.count(element) + recipe.gain(element, runs)
+    }
+  }
+
+  claim if fails Short(short) {
+    every element: T {
+      short.shortfall.count(element) == max(recipe.need(element, runs) - before.count(element), 0)
+    }
+  }
+
+  claim if fails { identical(self, before) }
+
+  if runs < 0 { fail Refusal.negative_quantity }
+  if runs == 0 { return }
+
+  shortfall = @shortfall_for(recipe, runs)
+  if not shortfall.is_empty() { fail Short { shortfall } }
+  if recipe.makes.counts.any((element, _) => @count_after(recipe, runs, element) > max_count) {
+    fail Refusal.overflow
+  }
+
+  for element, _ in recipe.uses.counts {
+    @set_count(element, Int(@count_after(recipe, runs, element)))
+  }
+
+  for element, _ in recipe.makes.counts {
+    if recipe.uses.has(element) { continue }
+    @set_count(element, Int(@count_after(recipe, runs, element)))
+  }
+}
+
+// Returns what the stock lacks for the runs. A need that no bag could hold is an overflow.
+fn Bag.shortfall_for(self, recipe: Recipe<T>, runs: Int) -> Bag<T> fails Refusal {
+  require runs > 0
+  claim if any element: T { recipe.need(element, runs) > max_count } {
+    fails :overflow
+  } else {
+    succeeds and every element: T {
+      result.count(element) == max(recipe.need(element, runs) - @count(element), 0)
+    }
+  }
+
+  var shortfall = Bag<T>.new()
+  for element, used in recipe.uses.counts {
+    used_up = max(used - recipe.makes.count(element), 0)
+    need = used + i128(runs - 1) * used_up
+    if need > max_count { fail :overflow }
+    if need > @count(element) { shortfall.set_count(element, Int(need) - @count(element)) }
+  }
+
+  shortfall
+}
+
+// Returns the count that the runs would leave, which may be one that no bag can hold.
+fn Bag.count_after(self, recipe: Recipe<T>, runs: Int, element: T) -> i128 {
+  claim result == @count(element) + recipe.gain(element, runs)
+
+  @count(element) + i128(runs) * (recipe.makes.count(element) - recipe.uses.count(element))
+}
+
 // Returns the most runs for which none is short, even if what they make would overflow.
 pub fn Bag.count_runs(self, recipe: Recipe<T>) -> Limit {
   claim if result is :at_most(most) { most >= 0 }
@@ -72,4 +153,9 @@ pub spec fn Limit.allows(self, runs: Int) -> Bool {
 pub spec fn Recipe.need(self, element: T, runs: Int) -> Int {
   used = @uses.count(element)
   if runs <= 0 { 0 } else { used + (runs - 1) * max(used - @makes.count(element), 0) }
+}
+
+// How much the runs add to an element's count, which is negative if they use it up.
+pub spec fn Recipe.gain(self, element: T, runs: Int) -> Int {
+  runs * (@makes.count(element) - @uses.count(element))
 }
