@@ -1,6 +1,6 @@
 // Runs each call on bags of a million distinct elements, and prints how long it took. The counts
 // are so large that any work for each copy would never finish.
-import bag { Bag }
+import bag { Bag, Recipe, Refusal, Short, max_count }
 
 const distinct = 1_000_000
 const trillion = 1_000_000_000_000
@@ -12,7 +12,7 @@ const time_limit = 20s
 
 data TooSlow { call: Text }
 
-fn timed(call: Str, is_right: fn() -> Bool fails bag.Refusal | bag.TiedElements) {
+fn timed(call: Str, is_right: fn() -> Bool fails Refusal | Short<Text> | bag.TiedElements) {
   start = Clock.monotonic()
   if not is_right() { fail WrongAnswer { call } }
   elapsed = Clock.monotonic() - start
@@ -27,7 +27,7 @@ const repeats = 100_000
 const repeats_time_limit = 2s
 
 // Gives up as soon as the time is over, since a call of the wrong cost could go on for hours.
-fn repeated(call: Str, is_right: fn() -> Bool fails bag.Refusal) {
+fn repeated(call: Str, is_right: fn() -> Bool fails Refusal | Short<Text>) {
   start = Clock.monotonic()
   for _ in 0..repeats {
     if not is_right() { fail WrongAnswer { call } }
@@ -42,6 +42,82 @@ fn name_of(number: Int) -> Text { "part {number.zero_pad(7)}" }
 // The elements are added out of order, and all their counts tie.
 fn add_parts(edit parts: Bag<Text>, first: Int, copies: Int) {
   for i in 0..distinct { parts.add(name_of(first + i * 7919 % distinct), copies) }
+}
+
+const million = 1_000_000
+
+fn three_parts(first: Int, copies: Int) -> Bag<Text> {
+  Bag<Text>.of_counts(List.filled_by(3, i => (name_of(first + i), copies)))
+}
+
+// The stock has a trillion of each part, and ends as it began.
+fn time_orders(edit stock: Bag<Text>) {
+  order = three_parts(0, 5)
+  repeated("fill", () => {
+    stock.fill(order)
+    true
+  })
+
+  repeated("part_fill", () => stock.part_fill(order) == order)
+  if stock.count(name_of(0)) != trillion - 10 * repeats { fail WrongAnswer { call: "fill" } }
+
+  delivery = order.times(2)
+  repeated("receive", () => {
+    stock.receive(delivery)
+    true
+  })
+
+  if stock.count(name_of(0)) != trillion { fail WrongAnswer { call: "receive" } }
+
+  // Here the stock gains and loses whole elements.
+  new_parts = three_parts(distinct, 5)
+  repeated("receive and fill of new parts", () => {
+    stock.receive(new_parts)
+    stock.fill(new_parts)
+    stock.distinct_count() == distinct
+  })
+
+  too_many = three_parts(0, max_count)
+  repeated("fill that's short", () => {
+    stock.fill(too_many) catch short { return short.shortfall.distinct_count() == 3 }
+    false
+  })
+
+  repeated("receive that overflows", () => {
+    stock.receive(too_many) catch :overflow { return true }
+    false
+  })
+
+  repeated("times", () => order.times(million).total() == 15 * million)
+}
+
+// The stock has a trillion of each part.
+fn time_recipes(edit stock: Bag<Text>) {
+  kit = three_parts(0, 5)
+  recipe = Recipe { uses: kit, makes: three_parts(2, 5) }
+  repeated("count_kits", () => stock.count_kits(kit) == :at_most(trillion / 5))
+  repeated("count_runs", () => stock.count_runs(recipe) == :at_most(trillion / 5))
+
+  greedy = Recipe { uses: three_parts(0, trillion), makes: kit }
+  repeated("build that's short", () => {
+    stock.build(greedy, million) catch Short(short) { return short.shortfall.distinct_count() == 3 }
+    false
+  })
+
+  lavish = Recipe { uses: kit, makes: three_parts(2, max_count) }
+  repeated("build that overflows", () => {
+    stock.build(lavish, million) catch Refusal.overflow { return true }
+    false
+  })
+
+  repeated("build", () => {
+    stock.build(recipe, million)
+    true
+  })
+
+  if stock.count(name_of(0)) != trillion / 2 or stock.count(name_of(4)) != trillion / 2 * 3 {
+    fail WrongAnswer { call: "build" }
+  }
 }
 
 fn main() {
@@ -93,6 +169,34 @@ fn main() {
   repeated("lookups in large", () => {
     a.count(name_of(half)) == trillion and not a.has("") and a.distinct_count() == distinct
   })
+
+  // This is the time that the warehouse's calls should be like.
+  three = three_parts(0, 5)
+  repeated("large intersection of three", () => a.intersection(three) == three)
+  var stock = copy a
+  time_orders(edit stock)
+  time_recipes(edit stock)
+
+  // An order can be as large as the stock.
+  stock = copy a
+  timed("receive a million", () => {
+    stock.receive(b)
+    stock.total() == i128(distinct) * 3 * trillion
+  })
+
+  timed("fill a million", () => {
+    stock.fill(b)
+    stock == a
+  })
+
+  timed("times of a million", () => a.times(million).total() == i128(distinct) * million * trillion)
+  timed("count_kits of a million", () => b.count_kits(b) == :at_most(1))
+  timed("build of a million", () => {
+    stock.build(Recipe { uses: a, makes: b }, 1)
+    stock == b
+  })
+
+  timed("part_fill a million", () => stock.part_fill(a).total() == i128(half) * trillion)
 
   timed("remove each", () => {
     for i in 0..distinct { _ = a.remove(name_of(i), trillion) }
