@@ -61,15 +61,15 @@ pub fn Bag.part_fill(edit self, order: Bag<T>) -> Bag<T> {
   }
 
   taken = order.intersection(self)
-  @take_out(taken)
+  @take_out(order)
   taken
 }
 
-fn Bag.take_out(edit self, goods: Bag<T>) {
-  require goods.fits_in(self)
+// Does what `difference` does, in place.
+fn Bag.take_out(edit self, order: Bag<T>) {
   claim every element: T {
-    @count(element) == (old self).count(element) - goods.count(element)
+    @count(element) == max((old self).count(element) - order.count(element), 0)
   }
 
-  for element, count in goods.counts { @set_count(element, @count(element) - count) }
+  for element, count in order.counts { @set_count(element, max(@count(element) - count, 0)) }
 }

@@ -20,8 +20,7 @@ Limit is Shown {
   }
 }
 
-// Builds all the runs, one after another, or none of them. Like an order, a build checks every
-// element before it changes any.
+// Builds all the runs, one after another, or none of them.
 pub fn Bag.build(edit self, recipe: Recipe<T>, runs: Int) fails Refusal | Short<T> {
   spec before = old self
 
@@ -58,18 +57,15 @@ pub fn Bag.build(edit self, recipe: Recipe<T>, runs: Int) fails Refusal | Short<
 
   shortfall = @shortfall_for(recipe, runs)
   if not shortfall.is_empty() { fail Short { shortfall } }
-  if recipe.makes.counts.any((element, _) => @count_after(recipe, runs, element) > max_count) {
-    fail Refusal.overflow
-  }
 
-  for element, _ in recipe.uses.counts {
-    @set_count(element, Int(@count_after(recipe, runs, element)))
-  }
+  // Only the net change is made, since all that the runs use or make may be more than a bag can
+  // hold. No element is in both of these, and what's used up is never more than the need.
+  used_up = recipe.uses.difference(recipe.makes).times(runs)
+  gained = recipe.makes.difference(recipe.uses).times(runs)
 
-  for element, _ in recipe.makes.counts {
-    if recipe.uses.has(element) { continue }
-    @set_count(element, Int(@count_after(recipe, runs, element)))
-  }
+  // This is the last step that can be refused, so it has to be the first to change the stock.
+  @receive(gained)
+  @take_out(used_up)
 }
 
 // Returns what the stock lacks for the runs. A need that no bag could hold is an overflow.
@@ -92,13 +88,6 @@ fn Bag.shortfall_for(self, recipe: Recipe<T>, runs: Int) -> Bag<T> fails Refusal
   }
 
   shortfall
-}
-
-// Returns the count that the runs would leave, which may be one that no bag can hold.
-fn Bag.count_after(self, recipe: Recipe<T>, runs: Int, element: T) -> i128 {
-  claim result == @count(element) + recipe.gain(element, runs)
-
-  @count(element) + i128(runs) * (recipe.makes.count(element) - recipe.uses.count(element))
 }
 
 // Returns the most runs for which none is short, even if what they make would overflow.
