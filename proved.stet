@@ -1,6 +1,6 @@
 // The laws that relate several calls. This file is only here for its proofs, and the package's
 // users can't import it.
-import ./bag { Bag, Entry, is_total_order }
+import ./bag { Bag, Entry, Recipe, Short, is_total_order, max_count }
 
 pub proof fn same_contents_are_equal<T: Key + Copy + Owned>(a: Bag<T>, b: Bag<T>) {
   claim (a == b) == every element: T { a.count(element) == b.count(element) }
@@ -34,6 +34,134 @@ pub proof fn difference_undoes_sum<T: Key + Copy + Owned>(a: Bag<T>, b: Bag<T>) 
 pub proof fn shortfall_is_what_is_missing<T: Key + Copy + Owned>(order: Bag<T>, stock: Bag<T>) {
   claim order.difference(stock).is_empty() == order.fits_in(stock)
   claim order.fits_in(stock.sum(order.difference(stock)))
+}
+
+// With its shortfall added to the stock, an order can be filled. With any less, it can't.
+pub fn order_shortfall_is_exact<T: Key + Copy + Owned>(
+  take stock: Bag<T>,
+  order: Bag<T>,
+  bought: Bag<T>,
+) -> Bool {
+  claim succeeds and result
+
+  stock.fill(order) catch short {
+    // Only buying more than the shortfall can be too much to receive.
+    stock.receive(bought) catch _ { return not bought.fits_in(short.shortfall) }
+    stock.fill(order) catch _ { return not short.shortfall.fits_in(bought) }
+    return short.shortfall.fits_in(bought)
+  }
+
+  true
+}
+
+// The same goes for a build, though one that's no longer short may still overflow.
+pub fn build_shortfall_is_exact<T: Key + Copy + Owned>(
+  take stock: Bag<T>,
+  recipe: Recipe<T>,
+  runs: Int,
+  bought: Bag<T>,
+) -> Bool {
+  claim succeeds and result
+
+  shortfall = shortfall_of(stock, recipe, runs) else return true
+  stock.receive(bought) catch _ { return not bought.fits_in(shortfall) }
+  (shortfall_of(stock, recipe, runs) is none) == shortfall.fits_in(bought)
+}
+
+fn shortfall_of<T: Key + Copy + Owned>(
+  take stock: Bag<T>,
+  recipe: Recipe<T>,
+  runs: Int,
+) -> Bag<T>? {
+  stock.build(recipe, runs) catch failure {
+    if failure is Short(short) { return short.shortfall }
+  }
+
+  none
+}
+
+// A run is an order for what it uses, and then a delivery of what it makes.
+pub fn one_run_takes_and_then_puts<T: Key + Copy + Owned>(
+  stock: Bag<T>,
+  recipe: Recipe<T>,
+) -> Bool {
+  claim succeeds and result
+
+  var by_hand = copy stock
+  by_hand.fill(recipe.uses) catch _ { return after_build(stock, recipe, 1) is none }
+  by_hand.receive(recipe.makes) catch _ { return after_build(stock, recipe, 1) is none }
+  after_build(stock, recipe, 1) is some(built) and built == by_hand
+}
+
+// Building n runs leaves just what building one run n times would, and succeeds exactly when all of
+// those would.
+pub fn runs_follow_one_another<T: Key + Copy + Owned>(
+  stock: Bag<T>,
+  recipe: Recipe<T>,
+  runs: Int,
+) -> Bool {
+  require runs >= 0
+  claim succeeds and result
+
+  var one_by_one = copy stock
+  for done in 0..runs {
+    invariant every element: T {
+      is_buildable(stock, recipe, done, element)
+        and one_by_one.count(element) == stock.count(element) + recipe.gain(element, done)
+    }
+
+    // The next run asks just what building one more at once would, and that's no more than all do.
+    prove every element: T {
+      is_buildable(one_by_one, recipe, 1, element) == is_buildable(stock, recipe, done + 1, element)
+    }
+
+    prove every element: T {
+      if is_buildable(stock, recipe, runs, element) {
+        is_buildable(stock, recipe, done + 1, element)
+      }
+    }
+
+    one_by_one =
+      after_build(one_by_one, recipe, 1) else return after_build(stock, recipe, runs) is none
+  }
+
+  after_build(stock, recipe, runs) is some(at_once) and at_once == one_by_one
+}
+
+fn after_build<T: Key + Copy + Owned>(take stock: Bag<T>, recipe: Recipe<T>, runs: Int) -> Bag<T>? {
+  claim (result is not none)
+    == (runs >= 0 and every element: T { is_buildable(old stock, recipe, runs, element) })
+  claim if result is some(built) {
+    every element: T {
+      built.count(element) == (old stock).count(element) + recipe.gain(element, runs)
+    }
+  }
+
+  stock.build(recipe, runs) catch _ { return none }
+  stock
+}
+
+spec fn is_buildable<T: Key + Copy + Owned>(
+  stock: Bag<T>,
+  recipe: Recipe<T>,
+  runs: Int,
+  element: T,
+) -> Bool {
+  recipe.need(element, runs) <= stock.count(element)
+    and stock.count(element) + recipe.gain(element, runs) <= max_count
+}
+
+// A need is the least that I can start with and have enough when each run comes.
+pub proof fn need_is_least<T: Key + Copy + Owned>(
+  recipe: Recipe<T>,
+  element: T,
+  runs: Int,
+  held: Int,
+) {
+  require held >= 0
+  claim (held >= recipe.need(element, runs)) == every done in 0..runs {
+    held + recipe.gain(element, done) >= recipe.uses.count(element)
+  }
 }
 
 // Listing a bag gives away nothing about how it was built.
@@ -174,6 +302,10 @@ fn use_everything<T: Key + Ordered + Copy + Owned>(element: T) {
   c = a.sum(b).union(b).intersection(a).difference(b)
   _ = (c.has(element), c.is_empty(), c.total(), c.fits_in(a), c.entries(), c.most_common(1))
   _ = (c.entries_with((x, y) => x > y), c.most_common_with(1, (x, y) => x > y))
+  recipe = Recipe { uses: b, makes: c }
+  _ = (a.part_fill(b), a.times(2), a.count_kits(b), a.count_runs(recipe))
+  _ = (order_shortfall_is_exact(a, b, c), build_shortfall_is_exact(a, recipe, 2, c))
+  _ = (one_run_takes_and_then_puts(a, recipe), runs_follow_one_another(a, recipe, 2))
 
   // No proof needs these steps, but without them the laws would only be proved for Int.
   proof {
@@ -183,6 +315,7 @@ fn use_everything<T: Key + Ordered + Copy + Owned>(element: T) {
     each_distributes_over_the_other(a, b, c)
     difference_undoes_sum(a, b)
     shortfall_is_what_is_missing(a, b)
+    need_is_least(recipe, element, 2, 0)
     equal_bags_list_alike(a, a)
     equal_bags_rank_alike(a, a, 1)
     if a.has_exactly([element]) { bag.each_element_counts_once(a, [element]) }

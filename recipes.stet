@@ -1,7 +1,7 @@
 // Works out many runs of a recipe at once.
 //
-// Every run changes an element's count by the same amount. So the first run or the last is the one
-// that's most likely to be short of it, and no call has to look at those in between.
+// Every run changes an element's count by the same amount. So if any run is short of it, the first
+// or the last is, and no call has to look at those in between.
 
 part of bag
 
@@ -99,6 +99,11 @@ pub fn Bag.count_runs(self, recipe: Recipe<T>) -> Limit {
 
   var limit = Limit.no_limit
   for element, used in recipe.uses.counts {
+    invariant if limit is :at_most(most) { most >= 0 }
+    invariant every runs: Int {
+      limit.allows(runs) == every key: T { _rest.has(key) or recipe.need(key, runs) <= @count(key) }
+    }
+
     limit = limit.lower(limit_of_one(@count(element), used, recipe.makes.count(element)))
   }
 
@@ -118,6 +123,8 @@ pub fn Bag.count_kits(self, kit: Bag<T>) -> Limit {
 // Returns how many runs there's enough of one element for.
 fn limit_of_one(held: Int, used: Count, made: Int) -> Limit {
   require held >= 0, made >= 0
+  claim if result is :at_most(most) { most >= 0 }
+  claim every runs: Int { result.allows(runs) == (need_of(used, made, runs) <= held) }
 
   if held < used { return :at_most(0) }
   if made >= used { return :no_limit }
@@ -140,8 +147,11 @@ pub spec fn Limit.allows(self, runs: Int) -> Bool {
 // The least of an element that the stock must start with for no run to be short of it: what the
 // last run uses, and what the earlier ones use up for good.
 pub spec fn Recipe.need(self, element: T, runs: Int) -> Int {
-  used = @uses.count(element)
-  if runs <= 0 { 0 } else { used + (runs - 1) * max(used - @makes.count(element), 0) }
+  need_of(@uses.count(element), @makes.count(element), runs)
+}
+
+pub spec fn need_of(used: Int, made: Int, runs: Int) -> Int {
+  if runs <= 0 { 0 } else { used + (runs - 1) * max(used - made, 0) }
 }
 
 // How much the runs add to an element's count, which is negative if they use it up.
