@@ -33,7 +33,7 @@ END
 expect_release '2 2 5 true' <<'END'
 must not panic
 
-import local/bag { Bag }
+import local/bag { Bag, Recipe }
 
 data Part { name: Text, sizes: List<Int> }
 Part is Ordered
@@ -54,6 +54,14 @@ fn main() {
   _ = (parts.count(nut), parts.has(nut), parts.is_empty(), parts.fits_in(spares), parts == spares)
   _ = (parts.entries(), parts.most_common(1))
   _ = (parts.entries_with(is_later), parts.most_common_with(1, is_later))
+
+  var stock = spares.times(3)
+  recipe = Recipe { uses: spares, makes: parts }
+  stock.receive(parts)
+  stock.fill(spares)
+  _ = stock.part_fill(spares)
+  _ = "{stock.count_kits(spares)} {stock.count_runs(recipe)}"
+  stock.build(recipe, 9) catch refusal { _ = "{refusal}" }
 
   var has_compared = false
   listed = parts.entries_with((a, b) => {
@@ -84,7 +92,7 @@ END
 # `check` asks no more of T than printing a bag does, so it only compiles if everything that the
 # package hands out prints for every such T.
 expect_release 'done' <<'END'
-import local/bag { Bag, Refusal, TiedElements }
+import local/bag { Bag, Recipe, Refusal, TiedElements }
 
 data Part { name: Text }
 Part is Ordered
@@ -100,6 +108,10 @@ fn check<T: Key + Ordered + Copy + Owned + Shown>(element: T) {
   var empty = Bag<T>.new()
   empty.fill(pair) catch short {
     if "{short}" != "short of {pair}" { Console.print("wrong: {short}") }
+  }
+
+  empty.build(Recipe { uses: pair, makes: pair }, 3) catch refusal {
+    if "{refusal}" != "short of {pair}" { Console.print("wrong: {refusal}") }
   }
 
   own = Entry { element, count: 2 }
@@ -136,6 +148,26 @@ fn main() {
   purse.fill(Bag<Coin>.of([:penny]))
   purse.fill(Bag<Coin>.of([:penny, :penny])) catch short {
     Console.print("{short.shortfall.count(:penny)} {purse.total()}")
+  }
+}
+END
+
+# A program from before there were orders and recipes may match on every refusal, and have types of
+# its own with the same names as the newer ones.
+expect_release 'negative 1' <<'END'
+import local/bag { Bag }
+
+data Recipe { servings: Int }
+
+fn main() {
+  var stock = Bag<Text>.new()
+  stock.add("nut", -1) catch refusal {
+    reason = match refusal {
+      :negative_quantity => "negative"
+      :overflow => "overflow"
+    }
+
+    Console.print("{reason} {Recipe { servings: 1 }.servings}")
   }
 }
 END
