@@ -1,5 +1,5 @@
-// A program that uses the package: a word game, and then a warehouse.
-import bag { Bag }
+// A program that uses the package: a word game, a warehouse's reports, and then a day of its work.
+import bag { Bag, Recipe, Short }
 
 fn play_word(tiles: Str, word: Str) {
   rack = Bag<Char>.of(tiles.char_list())
@@ -31,8 +31,41 @@ fn run_warehouse() {
 // Names of one length are in alphabetical order, so that no two tie.
 fn is_shorter(a: Text, b: Text) -> Bool { a.size < b.size or (a.size == b.size and a < b) }
 
+fn parts(pairs: [(Text, Int)]) -> Bag<Text> { Bag<Text>.of_counts(pairs) }
+
+fn work_a_day() {
+  var stock = parts([("bolt", 10), ("jig", 1), ("nut", 4)])
+  Console.print("The day starts with {stock}")
+
+  stock.fill(parts([("bolt", 2)]))
+  order = parts([("bolt", 2), ("hinge", 2)])
+  stock.fill(order) catch short {
+    Console.print("The second order is {short}, so we ship {stock.part_fill(order)}")
+  }
+
+  kit = parts([("bolt", 2), ("nut", 1)])
+  Console.print("Repair kits that we could pack: {stock.count_kits(kit)}")
+  stock.receive(kit.times(2))
+
+  // Each run hands the jig back, so one is enough.
+  brackets = Recipe {
+    uses: parts([("bolt", 2), ("jig", 1), ("nut", 1)]),
+    makes: parts([("bracket", 1), ("jig", 1)]),
+  }
+
+  Console.print("Brackets that we could build after a delivery: {stock.count_runs(brackets)}")
+  stock.build(brackets, 8) catch Short(short) {
+    Console.print("To build 8, we buy {short.shortfall}")
+    stock.receive(short.shortfall)
+    stock.build(brackets, 8)
+  }
+
+  Console.print("The day ends with {stock}")
+}
+
 fn main() {
   play_word("retlest", "street")
   play_word("retlest", "stress")
   run_warehouse()
+  work_a_day()
 }

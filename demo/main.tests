@@ -1,6 +1,6 @@
 import system { FakeLog, FakeStdout }
 
-test "the demo plays two words and checks an order" {
+test "the demo plays two words, checks an order and works a day" {
   var stdout = FakeStdout.new()
   code = with Console = edit stdout, Log = FakeLog.new() { main() }
   expect code == 0
@@ -14,5 +14,11 @@ test "the demo plays two words and checks an order" {
     `In stock: 40 of nut`,
     `After a delivery, the shelves hold nut, bolt, hinge, washer`,
     `Pack first: 100 of nut`,
+    `The day starts with {"bolt": 10, "jig": 1, "nut": 4}`,
+    `The second order is short of {"hinge": 2}, so we ship {"bolt": 2}`,
+    `Repair kits that we could pack: at most 3`,
+    `Brackets that we could build after a delivery: at most 5`,
+    `To build 8, we buy {"bolt": 6, "nut": 2}`,
+    `The day ends with {"bracket": 8, "jig": 1}`,
   ]
 }
