@@ -19,7 +19,7 @@ fn main() {
 }
 ```
 
-demo/main.stet is a longer program, with a word game too. Build it with `stet build demo/main.stet -o tmp/demo`, and run `tmp/demo`.
+demo/main.stet is a longer program, with a word game and a day in a warehouse. Build it with `stet build demo/main.stet -o tmp/demo`, and run `tmp/demo`.
 
 ## The calls
 The bag has n distinct elements and the other has m. No cost depends on the counts. The bag is a hash table, so these times are averages.
@@ -35,6 +35,7 @@ The bag has n distinct elements and the other has m. No cost depends on the coun
 | `distinct_count()`, `is_empty()` | Says how many different elements there are, or whether there are none. | 1 |
 | `total()` | Adds up all the counts, as an i128. | n |
 | `sum(other)` | Returns a bag with the counts added. | n + m |
+| `times(k)` | Returns a bag with each count multiplied by k. | n |
 | `union(other)` | Returns a bag with the larger of each count. | n + m |
 | `intersection(other)` | Returns a bag with the smaller of each count. | min(n, m) |
 | `difference(other)` | Returns a bag with the other's counts subtracted, stopping at zero. | n |
@@ -44,6 +45,66 @@ The bag has n distinct elements and the other has m. No cost depends on the coun
 | `most_common(k)` | Lists the k entries with the highest counts, or all if there are fewer. Ties are in element order. | n + k log k |
 
 A negative quantity or k fails with `:negative_quantity`. A count that would pass `max_count`, which is the largest Int, fails with `:overflow`. Neither changes anything.
+
+## A day in a warehouse
+These calls work on a stock in place. Their time follows the distinct elements of the delivery, order, kit or recipe, on average, and never the size of the stock, the counts or the number of runs. The elements need no order. **A call that's refused leaves the stock as it was.**
+
+| Call | What it does | Refusals |
+|-|-|-|
+| `receive(delivery)` | Adds a whole bag. | `:overflow` |
+| `fill(order)` | Takes a whole bag out. | `Short` |
+| `part_fill(order)` | Takes out as much as there is, and returns the bag that it took. | |
+| `build(recipe, runs)` | Builds the runs one after another. | See below |
+| `count_runs(recipe)` | Says how many runs there's enough for, even if what they make would overflow. It changes nothing. | |
+| `count_kits(kit)` | Says how many times a bag fits in the stock. It changes nothing. | |
+
+A `Short` has a `shortfall`, which is a bag of each element that's short and by how many. The two counts are a `Limit`, which is `:at_most(n)` or `:no_limit`.
+
+```stet
+import local/bag { Bag, Recipe, Short }
+
+fn parts(pairs: [(Text, Int)]) -> Bag<Text> { Bag<Text>.of_counts(pairs) }
+
+fn main() {
+  var stock = parts([("bolt", 10), ("jig", 1), ("nut", 4)])
+
+  order = parts([("bolt", 4), ("hinge", 2)])
+  stock.fill(order) catch short {
+    Console.print("{short}")  // short of {"hinge": 2}
+    Console.print("Shipped {stock.part_fill(order)}")  // Shipped {"bolt": 4}
+  }
+
+  kit = parts([("bolt", 2), ("nut", 1)])
+  stock.receive(kit.times(2))
+  Console.print("Kits: {stock.count_kits(kit)}")  // Kits: at most 5
+
+  // Each run hands the jig back, so one is enough.
+  brackets = Recipe {
+    uses: parts([("bolt", 2), ("jig", 1), ("nut", 1)]),
+    makes: parts([("bracket", 1), ("jig", 1)]),
+  }
+
+  match stock.count_runs(brackets) {
+    :at_most(runs) => Console.print("Enough for {runs} runs")  // Enough for 5 runs
+    :no_limit => Console.print("Enough for any number")
+  }
+
+  stock.build(brackets, 8) catch Short(short) {
+    Console.print("Buy {short.shortfall}")  // Buy {"bolt": 6, "nut": 2}
+    stock.receive(short.shortfall)
+    stock.build(brackets, 8)
+  }
+
+  Console.print("{stock}")  // {"bracket": 8, "jig": 1}
+}
+```
+
+A run takes out all that its recipe `uses`, and then puts in what it `makes`. Zero runs always succeed. An element's *need* is the least that the stock must start with for no run to be short of it. A build is refused for the first of these that applies, and for nothing else:
+
+1. The number of runs is negative: `Refusal.negative_quantity`.
+2. Some element's need is more than `max_count`: `Refusal.overflow`.
+3. The stock has less than some element's need: `Short`, with the shortfall against the needs.
+4. Some count would end above `max_count`: `Refusal.overflow`.
 
 ## Elements and their order
 An element can be anything that can be a Map's key, which rules out floats, so use a Decimal for a price or a measurement. `entries`, `most_common` and printing use its `<`, which integers, texts and tuples have, and so does a record that says `is Ordered`.
@@ -79,6 +140,8 @@ A bag prints its elements in order, each with its count, as in `{-1: 1, 2: 2}`. 
 
 Wherever a bag prints, so do its entries, alone or in a list, as in `[Entry { element: "to", count: 2 }]`. An entry needs an element that can be printed alone, which an optional can't. A log line puts quotes around a bag or an entry.
 
+Wherever a bag prints, so does a `Short`, as in `short of {"hinge": 2, "nut": 5}`. If the elements have no order, catch it and list its `shortfall` with `entries_with`. If it leaves `main`, only its name is logged.
+
 ## What's proved
 These are proved for bags of Int and of Text, and for calls that return. They take the claims of Stet's own Map and sorts as given.
 
@@ -86,10 +149,14 @@ These are proved for bags of Int and of Text, and for calls that return. They ta
 - Making a bag, adding and removing give exactly the counts above, and leave other elements alone.
 - A negative quantity or an overflow is refused and leaves the bag as it was. No other quantity is refused. `of_counts` gives the refusal for its first bad pair.
 - `distinct_count` is the number of elements that have a copy in the bag, and `total` is the sum of the stored counts.
-- Sum, union, intersection, difference and `fits_in` give the answers above.
+- Sum, union, intersection, difference, `times` and `fits_in` give the answers above.
 - Union and intersection ignore order and grouping, and each distributes over the other. If a sum isn't refused, subtracting the same bag gives back the original.
 - `entries` lists every element once, in order and with its count, so equal bags give the same list.
 - `most_common` returns the right number of entries with their true counts, from the highest down and with ties in element order. Nothing that it leaves out ranks above anything that it returns, and equal bags give the same list.
+- `receive`, `fill`, `part_fill` and `build` leave exactly the counts above. They're refused just when it says, with that refusal, and then the stock is as it was.
+- One run is a `fill` of what it uses and then a `receive` of what it makes. For n of 0 or more, building n runs leaves just what building one run n times would, and succeeds exactly when all of those would.
+- A need is the least that leaves enough for each run. `count_runs` and `count_kits` give the largest number for which nothing is short, and `:no_limit` just when there's no largest.
+- A shortfall is exact, for an order or a build. It can always be received, and then you're no longer short. With fewer of anything in it, you still are.
 
 The `_with` calls check their answer against your ordering on every call, and refuse it if that fails. These are proved for any ordering, however faulty, that always says the same of the same two elements.
 
@@ -99,8 +166,8 @@ The `_with` calls check their answer against your ordering on every call, and re
 - An ordering isn't refused if it keeps both rules on the bag's elements, and puts none before itself.
 
 ## What's only tested
-- Other element types: a variant with an ordering of its own, against plain tables of counts, and Chars, bytes and a record.
+- Other element types: a variant with an ordering of its own, against plain tables of counts, and Chars, bytes and a record. tests/runs.tests compares builds of a variant with taking one run at a time.
 - That you get an answer whenever the places that you ask for are settled, even with `<=` or a faulty ordering. So it's also only tested that, for a limit of 16 or less, one of two equal bags is never refused while the other answers. tests/orderings.tests compares every relation on four elements, random ones on up to 60, and faulty orderings of up to 300, with a plain version. It also draws orderings that are random below the last place.
 - That using the package leaves your program nothing to prove, even if its ordering logs or edits something. test/importer.sh releases such a program.
-- Printing. tests/printing.tests reads back bags of drawn texts, and of every character. test/importer.sh prints entries from another project.
-- Costs. test/large.stet runs the calls on a million distinct elements with a trillion copies of each. It also times a small bag against such a one, on each side of an intersection. Combining two large bags takes about 0.2 s. Finding the ten most common takes about 20 ms, or 100 ms with an ordering of your own to check. test/cost.sh checks that `most_common` doesn't sort the whole bag, by counting its work and not its time.
+- Printing. tests/printing.tests reads back bags of drawn texts, and of every character. test/importer.sh prints entries and refusals from another project.
+- Costs. test/large.stet runs the calls on a million distinct elements with a trillion copies of each. It also times a small bag against such a one, on each side of an intersection. Combining two large bags takes about 0.2 s. Finding the ten most common takes about 20 ms, or 100 ms with an ordering of your own to check. Against that stock, 100,000 of any warehouse call on three elements take 5 to 40 ms, refused or not, and as many intersections take 14 ms. test/cost.sh checks that `most_common` doesn't sort the whole bag, by counting its work and not its time.
