@@ -99,7 +99,6 @@ pub fn Bag.count_runs(self, recipe: Recipe<T>) -> Limit {
 
   var limit = Limit.no_limit
   for element, used in recipe.uses.counts {
-    invariant if limit is :at_most(most) { most >= 0 }
     invariant every runs: Int {
       limit.allows(runs) == every key: T { _rest.has(key) or recipe.need(key, runs) <= @count(key) }
     }
