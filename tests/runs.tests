@@ -1,6 +1,5 @@
 // Compares builds with a plain version that takes one run at a time, and uses no formula. The
 // elements have no order.
-import arrays
 import bag { Bag, Limit, Recipe, Refusal, Short, max_count }
 
 type Color = red | green | blue
@@ -114,7 +113,9 @@ fn Quantity.value(self) -> Int {
 test "recipes of several elements agree with taking one run at a time" (
   drawn: [(Quantity, Quantity, Quantity); 3],
 ) {
-  expect_same(arrays.map(drawn, ((held, used, made)) => {
+  lines = drawn.map(((held, used, made)) => {
     Line { held: held.value(), used: used.value(), made: made.value() }
-  }))
+  })
+
+  expect_same([lines[0], lines[1], lines[2]])
 }
