@@ -1,14 +1,17 @@
 # Notes
 
 ## Open questions
-None.
+- What should happen if a transfer or a part-transfer would take one of the destination's counts above
+  the largest? The ticket for transfers doesn't say. By rule 3, the whole call is refused as an overflow
+  and neither stock changes. So a part-transfer can be refused, though a part-fill never is. It could
+  move just what there's room for, but that would be less than part-filling takes, against rule 19.
 
 ## Rules that must always hold
 1. A bag holds exactly what I put in and didn't take out, and never lists an element with a count of
    zero or less.
 2. Bags with the same contents are equal, however they were built.
 3. A negative quantity or an overflow is refused and changes nothing. No other quantity is refused,
-   unless I'm filling an order or building and the stock is short.
+   unless I'm filling an order, transferring one or building, and the stock is short.
 4. For each element, sum adds the counts, union takes the larger, intersection takes the smaller,
    and difference subtracts, stopping at zero. One bag fits in another if none of its counts is larger.
 5. Union and intersection ignore order and grouping, and each distributes over the other. Summing
@@ -35,6 +38,12 @@ None.
     for elements that have no order.
 18. Wherever I can print a bag, I can print a refusal for being short. It shows the shortfall as that
     bag prints.
+19. A transfer moves just what filling its order from the source would take, and if the source is short
+    it gets the same refusal. A part-transfer moves just what part-filling would take, and returns that.
+20. Every copy that leaves the source joins the destination, so none is lost or made up. A transfer or a
+    part-transfer that's refused leaves both stocks as they were.
+21. A transfer or a part-transfer costs what its order does, and never follows the size of either stock.
+    Both work for elements that have no order.
 
 ## Other rules
 - Floats aren't elements. A Decimal can be one.
@@ -55,3 +64,5 @@ None.
   the largest count, a stock that's short of a need, and a count that would end above the largest.
 - The count of runs ignores whether what's made would overflow. If there's no largest, it's "no limit",
   which isn't a number.
+- A transfer that's short, and would also overflow the destination, is refused as short, as a build is.
+- A part-transfer only overflows if what it would move does, however much was ordered.
