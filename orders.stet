@@ -65,6 +65,44 @@ pub fn Bag.part_fill(edit self, order: Bag<T>) -> Bag<T> {
   taken
 }
 
+// Moves a whole order from this stock to the destination. Nothing moves if this stock is short, or
+// failing that, if any of the destination's counts would overflow.
+pub fn Bag.transfer_to(edit self, edit destination: Bag<T>, order: Bag<T>)
+    fails Refusal | Short<T> {
+  claim if any element: T { order.count(element) > (old self).count(element) } {
+    fails Short(_)
+  } else if any element: T {
+    (old destination).count(element) + order.count(element) > max_count
+  } {
+    fails :overflow
+  } else {
+    succeeds
+  }
+
+  claim if succeeds {
+    every element: T {
+      @count(element) == (old self).count(element) - order.count(element)
+        and destination.count(element) == (old destination).count(element) + order.count(element)
+    }
+  }
+
+  claim if fails Short(short) {
+    every element: T {
+      short.shortfall.count(element) == max(order.count(element) - @count(element), 0)
+    }
+  }
+
+  claim if fails {
+    identical(self, old self) and identical(destination, old destination)
+  }
+
+  if not order.fits_in(self) { fail Short { shortfall: order.difference(self) } }
+
+  // Receiving can be refused, so it has to come before anything leaves this stock.
+  destination.receive(order)
+  @take_out(order)
+}
+
 // Does what `difference` does, in place.
 fn Bag.take_out(edit self, order: Bag<T>) {
   claim every element: T {

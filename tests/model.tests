@@ -1,6 +1,6 @@
 // Compares bags with a plain table of counts, using only what a user of the package can see. The
 // elements are a variant with an ordering of its own, which the proofs don't cover.
-import bag { Bag, Short }
+import bag { Bag, Refusal, Short }
 
 // With so few elements, steps often use the same one, and counts often tie.
 type Color = red | green | blue | gray
@@ -31,6 +31,7 @@ type Step =
   | receive
   | fill
   | part_fill
+  | transfer
   | swap
 
 // One count for each Color, zeros included. They're wide enough not to overflow.
@@ -66,6 +67,11 @@ fn expect_same(colors: Bag<Color>, counts: Counts) {
 test "two bags agree with plain tables of counts" (steps: List<Step>) {
   var left = Bag<Color>.new(), right = Bag<Color>.new()
   var left_counts: Counts = [0; 4], right_counts: Counts = [0; 4]
+
+  // Transfers go from the left bag to this one, with the right bag as their order. It starts nearly
+  // full of one color, so that they often overflow.
+  var van = Bag<Color>.of_counts([(:red, Int.max_value() - 2)])
+  var van_counts: Counts = [Int.max_value() - 2, 0, 0, 0]
   for step in steps {
     match step {
       :add(color, quantity) => if quantity.value() < 0 {
@@ -139,6 +145,22 @@ test "two bags agree with plain tables of counts" (steps: List<Step>) {
         expect_same(left.part_fill(right), taken)
         left_counts = combined(left_counts, taken, (a, b) => a - b)
       }
+      :transfer => {
+        missing = combined(right_counts, left_counts, (a, b) => if a > b { a - b } else { 0 })
+        sums = combined(van_counts, right_counts, (a, b) => a + b)
+        if missing.any(count => count > 0) {
+          expect left.transfer_to(edit van, right) fails Short(_)
+          left.transfer_to(edit van, right) catch Short(short) {
+            expect_same(short.shortfall, missing)
+          }
+        } else if sums.any(sum => sum > Int.max_value()) {
+          expect left.transfer_to(edit van, right) fails Refusal.overflow
+        } else {
+          left.transfer_to(edit van, right)
+          left_counts = combined(left_counts, right_counts, (a, b) => a - b)
+          van_counts = copy sums
+        }
+      }
       :swap => {
         swap(edit left, edit right)
         swap(edit left_counts, edit right_counts)
@@ -147,6 +169,7 @@ test "two bags agree with plain tables of counts" (steps: List<Step>) {
 
     expect_same(left, left_counts)
     expect_same(right, right_counts)
+    expect_same(van, van_counts)
     expect (left == right) == (left_counts == right_counts)
     expect left.fits_in(right) == every i in 0..4 { left_counts[i] <= right_counts[i] }
   }
