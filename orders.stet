@@ -103,6 +103,37 @@ pub fn Bag.transfer_to(edit self, edit destination: Bag<T>, order: Bag<T>)
   @take_out(order)
 }
 
+// Moves as much of an order to the destination as this stock has, and returns what it moved.
+// Nothing moves if any of the destination's counts would overflow.
+pub fn Bag.part_transfer_to(edit self, edit destination: Bag<T>, order: Bag<T>) -> Bag<T>
+    fails Refusal {
+  claim if every element: T {
+    (old destination).count(element) + min(order.count(element), (old self).count(element))
+      <= max_count
+  } {
+    succeeds
+  } else {
+    fails :overflow
+  }
+
+  claim if succeeds {
+    every element: T {
+      result.count(element) == min(order.count(element), (old self).count(element))
+        and @count(element) == (old self).count(element) - result.count(element)
+        and destination.count(element) == (old destination).count(element) + result.count(element)
+    }
+  }
+
+  claim if fails {
+    identical(self, old self) and identical(destination, old destination)
+  }
+
+  moved = order.intersection(self)
+  destination.receive(moved)
+  @take_out(moved)
+  moved
+}
+
 // Does what `difference` does, in place.
 fn Bag.take_out(edit self, order: Bag<T>) {
   claim every element: T {

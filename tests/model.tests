@@ -32,6 +32,7 @@ type Step =
   | fill
   | part_fill
   | transfer
+  | part_transfer
   | swap
 
 // One count for each Color, zeros included. They're wide enough not to overflow.
@@ -158,6 +159,17 @@ test "two bags agree with plain tables of counts" (steps: List<Step>) {
         } else {
           left.transfer_to(edit van, right)
           left_counts = combined(left_counts, right_counts, (a, b) => a - b)
+          van_counts = copy sums
+        }
+      }
+      :part_transfer => {
+        moved = combined(left_counts, right_counts, (a, b) => if a < b { a } else { b })
+        sums = combined(van_counts, moved, (a, b) => a + b)
+        if sums.any(sum => sum > Int.max_value()) {
+          expect left.part_transfer_to(edit van, right) fails :overflow
+        } else {
+          expect_same(left.part_transfer_to(edit van, right), moved)
+          left_counts = combined(left_counts, moved, (a, b) => a - b)
           van_counts = copy sums
         }
       }

@@ -63,6 +63,41 @@ test "a transfer that's short and would also overflow is refused as short" {
   expect source == back_room() and destination == parts([("bolt", max_count)])
 }
 
+test "a part-transfer moves as much of an order as the source has" {
+  order = parts([("bolt", 3), ("hinge", 2), ("nut", 9)])
+  var source = back_room(), destination = van()
+  expect source.part_transfer_to(edit destination, order) == parts([("bolt", 3), ("nut", 4)])
+  expect source == parts([("bolt", 7), ("washer", 6)])
+  expect destination == parts([("bolt", 4), ("hinge", 2), ("nut", 4)])
+
+  expect source.part_transfer_to(edit destination, order) == parts([("bolt", 3)])
+  expect source == parts([("bolt", 4), ("washer", 6)])
+  expect destination == parts([("bolt", 7), ("hinge", 2), ("nut", 4)])
+}
+
+test "a part-transfer of nothing, or of what the source hasn't got, moves nothing" {
+  var source = back_room(), destination = van()
+  order = if each(true, false) { parts([]) } else { parts([("hinge", 1)]) }
+  expect source.part_transfer_to(edit destination, order).is_empty()
+  expect source == back_room() and destination == van()
+}
+
+test "a part-transfer that would overflow moves nothing, in whatever order it was put together" {
+  var lines: List<(Text, Int)> = [("bolt", 3), ("nut", 9), ("washer", 6)]
+  for i in 1..3 { lines.swap(i, each(0..=i)) }
+  var source = back_room(), destination = parts([("nut", max_count - 3)])
+  expect source.part_transfer_to(edit destination, parts(lines)) fails :overflow
+  expect source == back_room() and destination == parts([("nut", max_count - 3)])
+}
+
+test "a part-transfer only needs room for what it moves, and not for all that was ordered" {
+  order = parts([("hinge", 1), ("nut", max_count)])
+  var source = back_room(), destination = parts([("hinge", max_count), ("nut", max_count - 4)])
+  expect source.part_transfer_to(edit destination, order) == parts([("nut", 4)])
+  expect source == parts([("bolt", 10), ("washer", 6)])
+  expect destination == parts([("hinge", max_count), ("nut", max_count)])
+}
+
 type Coin = penny | dime
 
 test "coins, which have no order, can be transferred" {
