@@ -120,6 +120,56 @@ fn time_recipes(edit stock: Bag<Text>) {
   }
 }
 
+// Each stock has a trillion of each part.
+fn time_transfers(take source: Bag<Text>, take destination: Bag<Text>) {
+  order = three_parts(0, 5)
+  repeated("transfer_to", () => {
+    source.transfer_to(edit destination, order)
+    true
+  })
+
+  repeated("part_transfer_to", () => source.part_transfer_to(edit destination, order) == order)
+
+  // The source has one of these parts, and lacks the other two.
+  short_order = three_parts(distinct - 1, 5)
+  repeated("transfer_to that's short", () => {
+    source.transfer_to(edit destination, short_order) catch Short(short) {
+      return short.shortfall.distinct_count() == 2
+    }
+
+    false
+  })
+
+  repeated("part_transfer_to that's short", () => {
+    source.part_transfer_to(edit destination, short_order).total() == 5
+  })
+
+  moved = order.times(2 * repeats).total() + 5 * repeats
+  if source.total() != i128(distinct) * trillion - moved
+      or destination.total() != i128(distinct) * trillion + moved {
+    fail WrongAnswer { call: "transfer_to" }
+  }
+
+  // Here both stocks gain and lose whole elements.
+  new_parts = three_parts(distinct, 5)
+  source.receive(new_parts)
+  repeated("transfer_to of new parts, and part_transfer_to back", () => {
+    source.transfer_to(edit destination, new_parts)
+    destination.part_transfer_to(edit source, new_parts) == new_parts
+  })
+
+  destination.receive(three_parts(distinct, max_count))
+  repeated("transfer_to that overflows", () => {
+    source.transfer_to(edit destination, new_parts) catch Refusal.overflow { return true }
+    false
+  })
+
+  repeated("part_transfer_to that overflows", () => {
+    _ = source.part_transfer_to(edit destination, new_parts) catch :overflow { return true }
+    false
+  })
+}
+
 fn main() {
   half = distinct / 2
   var a = Bag<Text>.new(), b = Bag<Text>.new()
@@ -176,6 +226,7 @@ fn main() {
   var stock = copy a
   time_orders(edit stock)
   time_recipes(edit stock)
+  time_transfers(a, a)
 
   // An order can be as large as the stock.
   stock = copy a
@@ -197,6 +248,17 @@ fn main() {
   })
 
   timed("part_fill a million", () => stock.part_fill(a).total() == i128(half) * trillion)
+
+  stock = copy a
+  var van = Bag<Text>.new()
+  timed("transfer_to of a million", () => {
+    stock.transfer_to(edit van, a)
+    stock.is_empty() and van == a
+  })
+
+  timed("part_transfer_to of a million", () => {
+    van.part_transfer_to(edit stock, b).total() == i128(half) * trillion
+  })
 
   timed("remove each", () => {
     for i in 0..distinct { _ = a.remove(name_of(i), trillion) }
