@@ -1,6 +1,6 @@
 // The laws that relate several calls. This file is only here for its proofs, and the package's
 // users can't import it.
-import ./bag { Bag, Entry, Recipe, Short, is_total_order, max_count }
+import ./bag { Bag, Entry, Recipe, Refusal, Short, is_total_order, max_count }
 
 pub proof fn same_contents_are_equal<T: Key + Copy + Owned>(a: Bag<T>, b: Bag<T>) {
   claim (a == b) == every element: T { a.count(element) == b.count(element) }
@@ -78,6 +78,78 @@ fn shortfall_of<T: Key + Copy + Owned>(
   }
 
   none
+}
+
+// A transfer does just what a fill and then a delivery would, unless one of them would be refused.
+// Then it gets that refusal, and neither stock changes.
+pub fn transfer_fills_and_then_receives<T: Key + Copy + Owned>(
+  source: Bag<T>,
+  destination: Bag<T>,
+  order: Bag<T>,
+) -> Bool {
+  claim succeeds and result
+
+  var from = copy source, to = copy destination
+  var filled = copy source, received = copy destination
+  from.transfer_to(edit to, order) catch failure {
+    if from != source or to != destination { return false }
+    filled.fill(order) catch short {
+      return failure is Short(same) and same.shortfall == short.shortfall
+    }
+
+    received.receive(order) catch refusal { return failure is Refusal(same) and same == refusal }
+    return false
+  }
+
+  filled.fill(order) catch _ { return false }
+  received.receive(order) catch _ { return false }
+  from == filled and to == received
+}
+
+// The same goes for a part-transfer, where the delivery is what a part-fill took.
+pub fn part_transfer_part_fills_and_then_receives<T: Key + Copy + Owned>(
+  source: Bag<T>,
+  destination: Bag<T>,
+  order: Bag<T>,
+) -> Bool {
+  claim succeeds and result
+
+  var from = copy source, to = copy destination
+  var filled = copy source, received = copy destination
+  taken = filled.part_fill(order)
+  moved = from.part_transfer_to(edit to, order) catch failure {
+    if from != source or to != destination { return false }
+    received.receive(taken) catch refusal { return failure == refusal }
+    return false
+  }
+
+  received.receive(taken) catch _ { return false }
+  proof {
+    same_contents_are_equal(moved, taken)
+    same_contents_are_equal(from, filled)
+    same_contents_are_equal(to, received)
+  }
+
+  moved == taken and from == filled and to == received
+}
+
+// However a transfer or a part-transfer ends, no goods are lost or made up between the two stocks.
+pub fn transfers_lose_nothing<T: Key + Copy + Owned>(
+  edit source: Bag<T>,
+  edit destination: Bag<T>,
+  order: Bag<T>,
+  is_whole: Bool,
+) {
+  claim every element: T {
+    source.count(element) + destination.count(element)
+      == (old source).count(element) + (old destination).count(element)
+  }
+
+  if is_whole {
+    source.transfer_to(edit destination, order)
+  } else {
+    _ = source.part_transfer_to(edit destination, order)
+  }
 }
 
 // A run is an order for what it uses, and then a delivery of what it makes.
@@ -306,6 +378,10 @@ fn use_everything<T: Key + Ordered + Copy + Owned>(element: T) {
   _ = (a.part_fill(b), a.times(2), a.count_kits(b), a.count_runs(recipe))
   _ = (order_shortfall_is_exact(a, b, c), build_shortfall_is_exact(a, recipe, 2, c))
   _ = (one_run_takes_and_then_puts(a, recipe), runs_follow_one_another(a, recipe, 2))
+  _ = transfer_fills_and_then_receives(a, b, c)
+  _ = part_transfer_part_fills_and_then_receives(a, b, c)
+  var van = copy b
+  transfers_lose_nothing(edit a, edit van, c, c.is_empty()) catch _ {}
 
   // No proof needs these steps, but without them the laws would only be proved for Int.
   proof {
