@@ -124,11 +124,7 @@ pub fn part_transfer_part_fills_and_then_receives<T: Key + Copy + Owned>(
   }
 
   received.receive(taken) catch _ { return false }
-  proof {
-    same_contents_are_equal(moved, taken)
-    same_contents_are_equal(from, filled)
-    same_contents_are_equal(to, received)
-  }
+  proof { same_contents_are_equal(moved, taken) }
 
   moved == taken and from == filled and to == received
 }
