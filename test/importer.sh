@@ -62,6 +62,9 @@ fn main() {
   _ = stock.part_fill(spares)
   _ = "{stock.count_kits(spares)} {stock.count_runs(recipe)}"
   stock.build(recipe, 9) catch refusal { _ = "{refusal}" }
+  var van = Bag<Part>.new()
+  stock.transfer_to(edit van, spares) catch refusal { _ = "{refusal}" }
+  _ = van.part_transfer_to(edit stock, parts)
 
   var has_compared = false
   listed = parts.entries_with((a, b) => {
@@ -114,6 +117,11 @@ fn check<T: Key + Ordered + Copy + Owned + Shown>(element: T) {
     if "{refusal}" != "short of {pair}" { Console.print("wrong: {refusal}") }
   }
 
+  var van = copy pair
+  empty.transfer_to(edit van, pair) catch refusal {
+    if "{refusal}" != "short of {pair}" { Console.print("wrong: {refusal}") }
+  }
+
   own = Entry { element, count: 2 }
   printed = "{pair.entries()[0]} {pair.entries()} {pair.most_common(1)}"
   if printed != "{own} [{own}] [{own}]" { Console.print("wrong: {printed}") }
@@ -134,7 +142,9 @@ END
 # A refusal for being short shows its shortfall. Elements with no order can't be printed, but their
 # refusal can still be caught, or passed up through main.
 expect_release 'short of {"hinge": 2, "nut": 5}
-2 1' <<'END'
+short of {"hinge": 2, "nut": 5}
+2 1
+0 1' <<'END'
 import local/bag { Bag }
 
 type Coin = penny | dime
@@ -143,12 +153,19 @@ fn main() {
   var stock = Bag<Text>.of_counts([("bolt", 10), ("nut", 4), ("washer", 6)])
   order = Bag<Text>.of_counts([("bolt", 3), ("hinge", 2), ("nut", 9)])
   stock.fill(order) catch short { Console.print("{short}") }
+  var van = Bag<Text>.of_counts([("bolt", 1), ("hinge", 2)])
+  stock.transfer_to(edit van, order) catch refusal { Console.print("{refusal}") }
 
   var purse = Bag<Coin>.of([:penny, :dime])
   purse.fill(Bag<Coin>.of([:penny]))
   purse.fill(Bag<Coin>.of([:penny, :penny])) catch short {
     Console.print("{short.shortfall.count(:penny)} {purse.total()}")
   }
+
+  // Stocks that are in one map can't both be named in a call, so README.md says to use edit_two.
+  var places = Map<Text, Bag<Coin>>.of_pairs([("purse", purse), ("safe", Bag<Coin>.new())])
+  places.edit_two("purse", "safe", (from, to) => from.transfer_to(edit to, Bag<Coin>.of([:dime])))
+  Console.print("{places["purse"].total()} {places["safe"].total()}")
 }
 END
 
