@@ -60,6 +60,10 @@ fn work_a_day() {
     stock.build(brackets, 8)
   }
 
+  var van = parts([("bracket", 1)])
+  stock.transfer_to(edit van, parts([("bracket", 5)]))
+  Console.print("After loading, the van holds {van}")
+
   Console.print("The day ends with {stock}")
 }
 

@@ -19,6 +19,7 @@ test "the demo plays two words, checks an order and works a day" {
     `Repair kits that we could pack: at most 3`,
     `Brackets that we could build after a delivery: at most 5`,
     `To build 8, we buy {"bolt": 6, "nut": 2}`,
-    `The day ends with {"bracket": 8, "jig": 1}`,
+    `After loading, the van holds {"bracket": 6}`,
+    `The day ends with {"bracket": 3, "jig": 1}`,
   ]
 }
