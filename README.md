@@ -47,13 +47,15 @@ The bag has n distinct elements and the other has m. No cost depends on the coun
 A negative quantity or k fails with `:negative_quantity`. A count that would pass `max_count`, which is the largest Int, fails with `:overflow`. Neither changes anything.
 
 ## A day in a warehouse
-These calls work on a stock in place. Their time follows the distinct elements of the delivery, order, kit or recipe, on average, and never the size of the stock, the counts or the number of runs. The elements need no order. **A call that's refused leaves the stock as it was.**
+These calls work on a stock in place. Their time follows the distinct elements of the delivery, order, kit or recipe, on average, and never the size of a stock, the counts or the number of runs. The elements need no order. **A call that's refused leaves every stock as it was.**
 
 | Call | What it does | Refusals |
 |-|-|-|
 | `receive(delivery)` | Adds a whole bag. | `:overflow` |
 | `fill(order)` | Takes a whole bag out. | `Short` |
 | `part_fill(order)` | Takes out as much as there is, and returns the bag that it took. | |
+| `transfer_to(edit destination, order)` | Moves a whole bag from this stock to another. | `Short`, `Refusal.overflow` |
+| `part_transfer_to(edit destination, order)` | Moves as much as there is, and returns the bag that it moved. | `:overflow` |
 | `build(recipe, runs)` | Builds the runs one after another. | See below |
 | `count_runs(recipe)` | Says how many runs there's enough for, even if what they make would overflow. It changes nothing. | |
 | `count_kits(kit)` | Says how many times a bag fits in the stock. It changes nothing. | |
@@ -106,6 +108,31 @@ A run takes out all that its recipe `uses`, and then puts in what it `makes`. Ze
 3. The stock has less than some element's need: `Short`, with the shortfall against the needs.
 4. Some count would end above `max_count`: `Refusal.overflow`.
 
+### Transfers
+A transfer moves just what `fill` would take from the source, and a part-transfer just what `part_fill` would. What the destination already holds doesn't count toward the order.
+
+```stet
+import local/bag { Bag, Short }
+
+fn main() {
+  var back_room = Bag<Text>.of_counts([("bolt", 10), ("nut", 4)])
+  var van = Bag<Text>.of_counts([("hinge", 2)])
+
+  order = Bag<Text>.of_counts([("bolt", 3), ("nut", 9)])
+  back_room.transfer_to(edit van, order) catch Short(short) {
+    Console.print("{short}")  // short of {"nut": 5}
+    moved = back_room.part_transfer_to(edit van, order)
+    Console.print("Moved {moved}")  // Moved {"bolt": 3, "nut": 4}
+  }
+
+  Console.print("{back_room} {van}")  // {"bolt": 7} {"bolt": 3, "hinge": 2, "nut": 4}
+}
+```
+
+If what would move takes one of the destination's counts above `max_count`, either call is refused as an overflow, and nothing moves. A transfer that's also short is refused as `Short`.
+
+The two stocks have to be different, which the compiler checks. If both are in one map or list, use its `edit_two`, as in `places.edit_two("back room", "van", (from, to) => from.transfer_to(edit to, order))`. That panics if you name one place twice.
+
 ## Elements and their order
 An element can be anything that can be a Map's key, which rules out floats, so use a Decimal for a price or a measurement. `entries`, `most_common` and printing use its `<`, which integers, texts and tuples have, and so does a record that says `is Ordered`.
 
@@ -154,6 +181,7 @@ These are proved for bags of Int and of Text, and for calls that return. They ta
 - `entries` lists every element once, in order and with its count, so equal bags give the same list.
 - `most_common` returns the right number of entries with their true counts, from the highest down and with ties in element order. Nothing that it leaves out ranks above anything that it returns, and equal bags give the same list.
 - `receive`, `fill`, `part_fill` and `build` leave exactly the counts above. They're refused just when it says, with that refusal, and then the stock is as it was.
+- `transfer_to` does just what a `fill` of the source and then a `receive` by the destination would. `part_transfer_to` does the same with a `part_fill`, and returns what that would take. If either step would be refused, you get that refusal, with the same shortfall, and both stocks are as they were. No copy is ever lost or made up between the two.
 - One run is a `fill` of what it uses and then a `receive` of what it makes. For n of 0 or more, building n runs leaves just what building one run n times would, and succeeds exactly when all of those would.
 - A need is the least that leaves enough for each run. `count_runs` and `count_kits` give the largest number for which nothing is short, and `:no_limit` just when there's no largest.
 - A shortfall is exact, for an order or a build. It can always be received, and then you're no longer short. With fewer of anything in it, you still are.
@@ -170,4 +198,4 @@ The `_with` calls check their answer against your ordering on every call, and re
 - That you get an answer whenever the places that you ask for are settled, even with `<=` or a faulty ordering. So it's also only tested that, for a limit of 16 or less, one of two equal bags is never refused while the other answers. tests/orderings.tests compares every relation on four elements, random ones on up to 60, and faulty orderings of up to 300, with a plain version. It also draws orderings that are random below the last place.
 - That using the package leaves your program nothing to prove, even if its ordering logs or edits something. test/importer.sh releases such a program.
 - Printing. tests/printing.tests reads back bags of drawn texts, and of every character. test/importer.sh prints entries and refusals from another project.
-- Costs. test/large.stet runs the calls on a million distinct elements with a trillion copies of each. It also times a small bag against such a one, on each side of an intersection. Combining two large bags takes about 0.2 s. Finding the ten most common takes about 20 ms, or 100 ms with an ordering of your own to check. Against that stock, 100,000 of any warehouse call on three elements take 5 to 50 ms, refused or not, and as many intersections take 14 ms. test/cost.sh checks that `most_common` doesn't sort the whole bag, by counting its work and not its time.
+- Costs. test/large.stet runs the calls on a million distinct elements with a trillion copies of each. It also times a small bag against such a one, on each side of an intersection. Combining two large bags takes about 0.2 s. Finding the ten most common takes about 20 ms, or 100 ms with an ordering of your own to check. Against that stock, 100,000 of any warehouse call on three elements take 5 to 50 ms, refused or not, and as many intersections take 14 ms. As many transfers or part-transfers between two such stocks take 15 to 70 ms, which is like a fill and a delivery. test/cost.sh checks that `most_common` doesn't sort the whole bag, by counting its work and not its time.
