@@ -198,4 +198,4 @@ The `_with` calls check their answer against your ordering on every call, and re
 - That you get an answer whenever the places that you ask for are settled, even with `<=` or a faulty ordering. So it's also only tested that, for a limit of 16 or less, one of two equal bags is never refused while the other answers. tests/orderings.tests compares every relation on four elements, random ones on up to 60, and faulty orderings of up to 300, with a plain version. It also draws orderings that are random below the last place.
 - That using the package leaves your program nothing to prove, even if its ordering logs or edits something. test/importer.sh releases such a program.
 - Printing. tests/printing.tests reads back bags of drawn texts, and of every character. test/importer.sh prints entries and refusals from another project.
-- Costs. test/large.stet runs the calls on a million distinct elements with a trillion copies of each. It also times a small bag against such a one, on each side of an intersection. Combining two large bags takes about 0.2 s. Finding the ten most common takes about 20 ms, or 100 ms with an ordering of your own to check. Against that stock, 100,000 of any warehouse call on three elements take 5 to 50 ms, refused or not, and as many intersections take 14 ms. As many transfers or part-transfers between two such stocks take 15 to 70 ms, which is like a fill and a delivery. test/cost.sh checks that `most_common` doesn't sort the whole bag, by counting its work and not its time.
+- Costs. test/large.stet runs the calls on a million distinct elements with a trillion copies of each. It also times a small bag against such a one, on each side of an intersection. Combining two large bags takes about 0.2 s. Finding the ten most common takes about 20 ms, or 100 ms with an ordering of your own to check. Against that stock, 100,000 of any warehouse call on one stock and three elements take 5 to 50 ms, refused or not, and as many intersections take 14 ms. As many transfers or part-transfers between two such stocks take 10 to 60 ms, which is like a fill and a delivery. test/cost.sh checks that `most_common` doesn't sort the whole bag, by counting its work and not its time.
