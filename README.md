@@ -170,28 +170,30 @@ Wherever a bag prints, so do its entries, alone or in a list, as in `[Entry { el
 Wherever a bag prints, so does a `Short`, as in `short of {"hinge": 2, "nut": 5}`. If the elements have no order, catch it and list its `shortfall` with `entries_with`. If it leaves `main`, only its name is logged.
 
 ## What's proved
-These are proved for bags of Int and of Text, and for calls that return. They take the claims of Stet's own Map and sorts as given.
+The rules in this section are proved for bags of Int and of Text. The proofs are about what a call does when it returns, and not how long it takes. They rely on Stet's own Map and sorts.
 
 - Every stored count is positive, and two bags are equal exactly when all their counts are.
-- Making a bag, adding and removing give exactly the counts above, and leave other elements alone.
-- A negative quantity or an overflow is refused and leaves the bag as it was. No other quantity is refused. `of_counts` gives the refusal for its first bad pair.
+- Making a bag, adding and removing give exactly the counts that this page describes, and leave other elements alone.
+- A negative quantity or an overflow is refused and leaves the bag as it was. No other quantity is refused, unless a stock is short. `of_counts` gives the refusal for its first bad pair.
 - `distinct_count` is the number of elements that have a copy in the bag, and `total` is the sum of the stored counts.
-- Sum, union, intersection, difference, `times` and `fits_in` give the answers above.
+- Sum, union, intersection, difference, `times` and `fits_in` give the answers that this page describes.
 - Union and intersection ignore order and grouping, and each distributes over the other. If a sum isn't refused, subtracting the same bag gives back the original.
 - `entries` lists every element once, in order and with its count, so equal bags give the same list.
 - `most_common` returns the right number of entries with their true counts, from the highest down and with ties in element order. Nothing that it leaves out ranks above anything that it returns, and equal bags give the same list.
-- `receive`, `fill`, `part_fill` and `build` leave exactly the counts above. They're refused just when it says, with that refusal, and then the stock is as it was.
-- `transfer_to` does just what a `fill` of the source and then a `receive` by the destination would. `part_transfer_to` does the same with a `part_fill`, and returns what that would take. If either step would be refused, you get that refusal, with the same shortfall, and both stocks are as they were. No copy is ever lost or made up between the two.
+- `receive`, `fill`, `part_fill` and `build` change the counts exactly as this page describes. They're refused in just the cases that it lists, each with the refusal that it names, and then the stock is as it was.
+- `transfer_to` does just what a `fill` of the source and then a `receive` by the destination would. `part_transfer_to` does the same with a `part_fill`, and returns what that would take.
+- If either step of a transfer or a part-transfer would be refused, you get that refusal, with the same shortfall, and both stocks are as they were. No copy is ever lost or made up between the two stocks.
 - One run is a `fill` of what it uses and then a `receive` of what it makes. For n of 0 or more, building n runs leaves just what building one run n times would, and succeeds exactly when all of those would.
-- A need is the least that leaves enough for each run. `count_runs` and `count_kits` give the largest number for which nothing is short, and `:no_limit` just when there's no largest.
-- A shortfall is exact, for an order or a build. It can always be received, and then you're no longer short. With fewer of anything in it, you still are.
+- An element's need is the least that you can start with and have enough for every run.
+- `count_runs` and `count_kits` give the largest number of runs or kits for which nothing is short, and `:no_limit` just when there's no largest.
+- A shortfall is exact, for an order or a build. You can always receive it, and then you're no longer short. If you receive fewer of anything in it, you're still short.
 
-The `_with` calls check their answer against your ordering on every call, and refuse it if that fails. These are proved for any ordering, however faulty, that always says the same of the same two elements.
+`entries_with` and `most_common_with` check their answer against your ordering on every call, and refuse if the check fails. Below the 16th place, that check can miss a circle. The rules below are proved for any ordering, however faulty, that always says the same of the same two elements. Only the last promises that you get an answer. The others say what an answer is like if you get one.
 
 - An answer has the right size and true counts, and no element twice. In `most_common_with`, the counts go from the highest down, and nothing that's left out has a higher one.
 - Each of an answer's first 16 places is settled, and goes to the right element. So for a limit of 16 or less, `most_common_with` never gives two different lists for equal bags.
-- If the ordering is transitive on the bag's elements, or there are at most 16, an answer is wholly in your order. `most_common_with` then leaves out only what ranks lower, and never gives two different lists for equal bags. That covers `<=` and "shorter first".
-- An ordering isn't refused if it keeps both rules on the bag's elements, and puts none before itself.
+- If the ordering is transitive on the bag's elements, or the bag has at most 16 distinct elements, an answer is wholly in your order. `most_common_with` then leaves out only what ranks lower, and never gives two different lists for equal bags. `<=` and "shorter first" are both transitive, though "shorter first" is refused where a tie would decide the result.
+- An ordering is never refused if, on the bag's elements, it's transitive, puts exactly one of any two first, and puts none before itself. That `<=` isn't refused is only tested.
 
 ## What's only tested
 - Other element types: a variant with an ordering of its own, against plain tables of counts, and Chars, bytes and a record. tests/runs.tests compares builds of a variant with taking one run at a time.
