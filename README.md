@@ -44,7 +44,7 @@ The bag has n distinct elements and the other has m. No cost depends on the coun
 | `entries()` | Lists each `element` with its `count`, in element order. `"{bag}"` prints them. | n log n |
 | `most_common(k)` | Lists the k entries with the highest counts, or all if there are fewer. Ties are in element order. | n + k log k |
 
-A negative quantity or k fails with `:negative_quantity`. A count that would pass `max_count`, which is the largest Int, fails with `:overflow`. Neither changes anything.
+A negative quantity or k fails with `:negative_quantity`. A count that would pass `max_count`, which is the largest Int, fails with `:overflow`. Neither changes anything. That limit is on each element's count, so the total of all the counts may be larger.
 
 ## A day in a warehouse
 These calls work on a stock in place. Their time follows the distinct elements of the delivery, order, kit or recipe, on average, and never the size of a stock, the counts or the number of runs. The elements need no order. **A call that's refused leaves every stock as it was.**
@@ -165,7 +165,7 @@ fn main() {
 ## Printing
 A bag prints its elements in order, each with its count, as in `{-1: 1, 2: 2}`. An element prints as it does inside a list, so a text is in double quotes and a character in single ones, with a list's escapes: `{"": 1, "a\nb": 1}`, or `{' ': 1, 'a': 2}`. Two different bags of texts, or of characters, never print alike.
 
-Wherever a bag prints, so do its entries, alone or in a list, as in `[Entry { element: "to", count: 2 }]`. An entry needs an element that can be printed alone, which an optional can't. A log line puts quotes around a bag or an entry.
+Wherever a bag prints, so do its entries, alone or in a list, as in `[Entry { element: "to", count: 2 }]`. If an element can't be printed alone, as an `Int?` or `()` can't, neither its entry nor its bag prints, but `"{(entry.element, entry.count)}"` does. A log line puts quotes around a bag or an entry.
 
 Wherever a bag prints, so does a `Short`, as in `short of {"hinge": 2, "nut": 5}`. If the elements have no order, catch it and list its `shortfall` with `entries_with`. If it leaves `main`, only its name is logged.
 
