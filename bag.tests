@@ -1,3 +1,5 @@
+import ./tests/helpers { letters_of, pairs_of }
+
 test "a bag counts what's added and removed" {
   var stock = Bag<Text>.new()
   stock.add("bolt", 5)
@@ -84,8 +86,6 @@ test "the total can be larger than an Int" {
   expect "{full.total()}" == "18446744073709551614"
 }
 
-fn letters_of(word: Str) -> Bag<Char> { Bag.of(word.char_list()) }
-
 test "each way of combining two bags" {
   left = letters_of("aaabcc")
   right = letters_of("abbccd")
@@ -128,10 +128,6 @@ test "an empty bag can be multiplied by anything but a negative number" {
 type Coin = penny | nickel | dime
 
 fn is_worth_more(a: Coin, b: Coin) -> Bool { Int(a) > Int(b) }
-
-fn pairs_of<T: Copy + Owned>(entries: [Entry<T>]) -> List<(T, Int)> {
-  entries.map(entry => (entry.element, Int(entry.count)))
-}
 
 test "entries are in element order, however the bag was built" {
   letters = letters_of(each("banana", "nnbaaa"))

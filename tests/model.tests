@@ -1,6 +1,7 @@
 // Compares bags with a plain table of counts, using only what a user of the package can see. The
 // elements are a variant with an ordering of its own, which the proofs don't cover.
 import bag { Bag, Refusal, Short }
+import ./helpers { pairs_of }
 
 // With so few elements, steps often use the same one, and counts often tie.
 type Color = red | green | blue | gray
@@ -49,7 +50,7 @@ fn listed(counts: Counts) -> List<(Color, Int)> {
 fn expect_same(colors: Bag<Color>, counts: Counts) {
   pairs = listed(counts)
   expect colors == Bag<Color>.of_counts(pairs)
-  expect colors.entries_with(comes_first).map(entry => (entry.element, Int(entry.count))) == pairs
+  expect pairs_of(colors.entries_with(comes_first)) == pairs
   expect colors.distinct_count() == pairs.size and colors.is_empty() == pairs.is_empty()
   expect colors.total() == counts[0] + counts[1] + counts[2] + counts[3]
   for color in Color.all {
@@ -61,7 +62,7 @@ fn expect_same(colors: Bag<Color>, counts: Counts) {
   ranked = pairs.sorted_by(pair => -pair.1)
   for limit in 0..=5 {
     top = colors.most_common_with(limit, comes_first)
-    expect top.map(entry => (entry.element, Int(entry.count))) == ranked.first_items(limit)
+    expect pairs_of(top) == ranked.first_items(limit)
   }
 }
 
@@ -193,7 +194,7 @@ test "most_common agrees with counting and sorting a list" (items: List<u8>, lim
     .map(run => (run[0], Int(run.size)))
     .sorted_by(pair => -pair.1)
   top = Bag<u8>.of(items).most_common(limit)
-  expect top.map(entry => (entry.element, Int(entry.count))) == ranked.first_items(limit)
+  expect pairs_of(top) == ranked.first_items(limit)
 }
 
 // A record is ordered by its fields, from first to last.

@@ -1,9 +1,6 @@
 // Checks the calls that move whole bags in and out of a stock.
 import bag { Bag, Short, max_count }
-
-fn parts(pairs: [(Text, Int)]) -> Bag<Text> { Bag<Text>.of_counts(pairs) }
-
-fn small_stock() -> Bag<Text> { parts([("bolt", 10), ("nut", 4), ("washer", 6)]) }
+import ./helpers { parts, small_stock }
 
 test "a delivery is added to the stock" {
   var stock = parts([("bolt", 7), ("washer", 6)])

@@ -1,5 +1,6 @@
 // Checks how bags print.
 import bag { Bag }
+import ./helpers { pairs_of }
 
 test "texts are printed in double quotes, with escapes" {
   expect "{Bag<Text>.of(["a: 1, b"])}" == `{"a: 1, b": 1}`
@@ -61,8 +62,7 @@ test "a printed bag of texts reads back as what it holds" (spellings: List<List<
     texts.add(spelling.map(at => pieces[at % pieces.size]).join(""))
   }
 
-  expect read_back("{texts}", `"`)
-    == texts.entries().map(entry => (entry.element, Int(entry.count)))
+  expect read_back("{texts}", `"`) == pairs_of(texts.entries())
 }
 
 test "every character reads back, alone or in one long text" {

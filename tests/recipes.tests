@@ -1,15 +1,12 @@
 // Checks recipes and kits on worked cases.
 import bag { Bag, Limit, Recipe, Refusal, max_count }
+import ./helpers { parts, small_stock }
 
 const trillion = 1_000_000_000_000
-
-fn parts(pairs: [(Text, Int)]) -> Bag<Text> { Bag<Text>.of_counts(pairs) }
 
 fn recipe_of(used: [(Text, Int)], made: [(Text, Int)]) -> Recipe<Text> {
   Recipe { uses: parts(used), makes: parts(made) }
 }
-
-fn small_stock() -> Bag<Text> { parts([("bolt", 10), ("nut", 4), ("washer", 6)]) }
 
 // Each run hands back the tin, and most of the starter.
 fn bread() -> Recipe<Text> {

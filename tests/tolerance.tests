@@ -1,6 +1,7 @@
 // Tries the `_with` calls on an everyday ordering that goes in a circle, in bags of over 16 parts.
 import bag { Bag, TiedElements }
 import random
+import ./helpers { pairs_of }
 
 // A name and a price.
 type Part = (Text, Int)
@@ -46,7 +47,7 @@ test "a circle just below the top 16 is harmless" (seed: u8) {
 test "a higher count breaks a circle, except where counts are ignored" (seed: u8) {
   var parts = stock(1, seed)
   parts.add(("b", 1004))
-  top = parts.most_common_with(4, is_better_buy).map(entry => (entry.element, Int(entry.count)))
+  top = pairs_of(parts.most_common_with(4, is_better_buy))
   expect top == [(("b", 1004), 2), (("cheap", 10), 1), (("c", 1000), 1), (("a", 1008), 1)]
   expect parts.entries_with(is_better_buy) fails TiedElements {}
 }

@@ -1,45 +1,42 @@
 // Checks the calls that move an order from one stock to another.
 import bag { Bag, Refusal, Short, max_count }
-
-fn parts(pairs: [(Text, Int)]) -> Bag<Text> { Bag<Text>.of_counts(pairs) }
-
-fn back_room() -> Bag<Text> { parts([("bolt", 10), ("nut", 4), ("washer", 6)]) }
+import ./helpers { parts, small_stock }
 
 fn van() -> Bag<Text> { parts([("bolt", 1), ("hinge", 2)]) }
 
 test "a transfer moves an order, and transferring it back undoes that" {
   order = parts([("bolt", 3), ("nut", 4)])
-  var source = back_room(), destination = van()
+  var source = small_stock(), destination = van()
   source.transfer_to(edit destination, order)
   expect source == parts([("bolt", 7), ("washer", 6)]) and source.distinct_count() == 2
   expect destination == parts([("bolt", 4), ("hinge", 2), ("nut", 4)])
   destination.transfer_to(edit source, order)
-  expect source == back_room() and destination == van()
+  expect source == small_stock() and destination == van()
 }
 
 test "a transfer that's short is refused, whatever the destination holds, and moves nothing" {
   order = parts([("bolt", 3), ("hinge", 2), ("nut", 9)])
-  var source = back_room(), destination = van()
+  var source = small_stock(), destination = van()
   expect source.transfer_to(edit destination, order) fails Short(_)
   source.transfer_to(edit destination, order) catch Short(short) {
     expect short.shortfall == parts([("hinge", 2), ("nut", 5)])
   }
 
-  expect source == back_room() and destination == van()
+  expect source == small_stock() and destination == van()
 }
 
 test "a transfer can be of nothing, or of the whole stock" {
-  var source = back_room(), destination = van()
+  var source = small_stock(), destination = van()
   source.transfer_to(edit destination, parts([]))
-  expect source == back_room() and destination == van()
+  expect source == small_stock() and destination == van()
 
   destination = parts([])
-  source.transfer_to(edit destination, back_room())
-  expect source.is_empty() and destination == back_room()
+  source.transfer_to(edit destination, small_stock())
+  expect source.is_empty() and destination == small_stock()
 }
 
 test "the order can be the source or the destination itself" {
-  var source = back_room(), destination = parts([("bolt", 1)])
+  var source = small_stock(), destination = parts([("bolt", 1)])
   source.transfer_to(edit destination, destination)
   expect source.count("bolt") == 9 and destination == parts([("bolt", 2)])
   source.transfer_to(edit destination, source)
@@ -49,23 +46,23 @@ test "the order can be the source or the destination itself" {
 test "a transfer that would overflow moves nothing, in whatever order it was put together" {
   var lines: List<(Text, Int)> = [("bolt", 3), ("nut", 2), ("washer", 6)]
   for i in 1..3 { lines.swap(i, each(0..=i)) }
-  var source = back_room(), destination = parts([("nut", max_count - 1)])
+  var source = small_stock(), destination = parts([("nut", max_count - 1)])
   expect source.transfer_to(edit destination, parts(lines)) fails Refusal.overflow
-  expect source == back_room() and destination == parts([("nut", max_count - 1)])
+  expect source == small_stock() and destination == parts([("nut", max_count - 1)])
 
   source.transfer_to(edit destination, parts([("nut", 1)]))
   expect source.count("nut") == 3 and destination == parts([("nut", max_count)])
 }
 
 test "a transfer that's short and would also overflow is refused as short" {
-  var source = back_room(), destination = parts([("bolt", max_count)])
+  var source = small_stock(), destination = parts([("bolt", max_count)])
   expect source.transfer_to(edit destination, parts([("bolt", 1), ("nut", 5)])) fails Short(_)
-  expect source == back_room() and destination == parts([("bolt", max_count)])
+  expect source == small_stock() and destination == parts([("bolt", max_count)])
 }
 
 test "a part-transfer moves as much of an order as the source has" {
   order = parts([("bolt", 3), ("hinge", 2), ("nut", 9)])
-  var source = back_room(), destination = van()
+  var source = small_stock(), destination = van()
   expect source.part_transfer_to(edit destination, order) == parts([("bolt", 3), ("nut", 4)])
   expect source == parts([("bolt", 7), ("washer", 6)])
   expect destination == parts([("bolt", 4), ("hinge", 2), ("nut", 4)])
@@ -76,23 +73,23 @@ test "a part-transfer moves as much of an order as the source has" {
 }
 
 test "a part-transfer of nothing, or of what the source hasn't got, moves nothing" {
-  var source = back_room(), destination = van()
+  var source = small_stock(), destination = van()
   order = if each(true, false) { parts([]) } else { parts([("hinge", 1)]) }
   expect source.part_transfer_to(edit destination, order).is_empty()
-  expect source == back_room() and destination == van()
+  expect source == small_stock() and destination == van()
 }
 
 test "a part-transfer that would overflow moves nothing, in whatever order it was put together" {
   var lines: List<(Text, Int)> = [("bolt", 3), ("nut", 9), ("washer", 6)]
   for i in 1..3 { lines.swap(i, each(0..=i)) }
-  var source = back_room(), destination = parts([("nut", max_count - 3)])
+  var source = small_stock(), destination = parts([("nut", max_count - 3)])
   expect source.part_transfer_to(edit destination, parts(lines)) fails :overflow
-  expect source == back_room() and destination == parts([("nut", max_count - 3)])
+  expect source == small_stock() and destination == parts([("nut", max_count - 3)])
 }
 
 test "a part-transfer only needs room for what it moves, and not for all that was ordered" {
   order = parts([("hinge", 1), ("nut", max_count)])
-  var source = back_room(), destination = parts([("hinge", max_count), ("nut", max_count - 4)])
+  var source = small_stock(), destination = parts([("hinge", max_count), ("nut", max_count - 4)])
   expect source.part_transfer_to(edit destination, order) == parts([("nut", 4)])
   expect source == parts([("bolt", 10), ("washer", 6)])
   expect destination == parts([("hinge", max_count), ("nut", max_count)])
