@@ -64,3 +64,9 @@ test "part-filling takes as much of an order as there is" {
   expect taken == parts([("bolt", 3), ("nut", 4)])
   expect stock == parts([("bolt", 7), ("washer", 6)])
 }
+
+test "a stock can be part-filled with itself as the order" {
+  var stock = parts([("bolt", 10), ("nut", 4)])
+  expect stock.part_fill(stock) == parts([("bolt", 10), ("nut", 4)])
+  expect stock.is_empty()
+}

@@ -77,6 +77,19 @@ test "a recipe that makes more than it uses only needs enough to start" {
   expect refusal_of(parts([("seed", max_count)]), sowing(), 1) == overflow()
 }
 
+test "a recipe can make the very stock that builds it" {
+  var stock = parts([("bolt", 2), ("nut", 1)])
+  stock.build(Recipe { uses: parts([]), makes: stock }, 3)
+  expect stock == parts([("bolt", 8), ("nut", 4)])
+}
+
+test "a run that would overflow is counted, but can't be built" {
+  stock = parts([("bracket", max_count), ("nut", 1)])
+  brackets = recipe_of([("nut", 1)], [("bracket", 1)])
+  expect "{stock.count_runs(brackets)}" == "at most 1"
+  expect refusal_of(stock, brackets, 1) == overflow()
+}
+
 test "a build isn't refused just because the runs times a quantity is huge" {
   full = parts([("seed", max_count)])
   expect built(full, Recipe { uses: full, makes: full }, max_count) == full

@@ -79,6 +79,12 @@ test "a part-transfer of nothing, or of what the source hasn't got, moves nothin
   expect source == small_stock() and destination == van()
 }
 
+test "a part-transfer's order can be the destination itself" {
+  var source = parts([("bolt", 10), ("nut", 4)]), destination = parts([("bolt", 12), ("hinge", 2)])
+  expect source.part_transfer_to(edit destination, destination) == parts([("bolt", 10)])
+  expect source == parts([("nut", 4)]) and destination == parts([("bolt", 22), ("hinge", 2)])
+}
+
 test "a part-transfer that would overflow moves nothing, in whatever order it was put together" {
   var lines: List<(Text, Int)> = [("bolt", 3), ("nut", 9), ("washer", 6)]
   for i in 1..3 { lines.swap(i, each(0..=i)) }
