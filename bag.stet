@@ -8,7 +8,7 @@ must only panic explicitly
 
 import sorted
 
-part listing, orders, recipes, proofs/ranking
+part listing, listing_specs, ordering_checks, orders, printing, recipes, proofs/ranking
 
 // The most copies of one element that a bag can hold.
 pub const max_count: Int = Int.max_value()

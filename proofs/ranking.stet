@@ -1,5 +1,5 @@
-// The lemmas behind listing.stet's claims. They show what follows from checking just the neighbors
-// in a sorted list, with no trust in the ordering or in the sort.
+// The lemmas behind the claims in listing.stet and ordering_checks.stet. They show what follows
+// from checking just the neighbors in a sorted list, with no trust in the ordering or in the sort.
 
 part of bag
 
