@@ -9,7 +9,9 @@ pub data Entry<T> { element: T, count: Count }
 
 // Returns each distinct element with its count, in the order of `<`.
 pub fn Bag.entries<T: Key + Ordered + Copy + Owned>(self) -> List<Entry<T>> {
-  claim @agrees_with(result) and @is_all_in(result) and result.size == @distinct_count()
+  claim @has_each_entry_once(result)
+    and @has_none_missing_from(result)
+    and result.size == @distinct_count()
   claim result.strictly_sorted((a, b) => a.element < b.element)
 
   var entries = @unordered_entries()
@@ -21,7 +23,9 @@ pub fn Bag.entries<T: Key + Ordered + Copy + Owned>(self) -> List<Entry<T>> {
 // be transitive, which is only checked in full for the first `max_fully_checked` places.
 pub fn Bag.entries_with(self, before: fn(T, T) -> Bool) -> List<Entry<T>> fails TiedElements {
   claim if succeeds {
-    @agrees_with(result) and @is_all_in(result) and result.size == @distinct_count()
+    @has_each_entry_once(result)
+      and @has_none_missing_from(result)
+      and result.size == @distinct_count()
   }
 
   claim if succeeds and @hides_no_circle(before) {
@@ -42,7 +46,7 @@ pub fn Bag.entries_with(self, before: fn(T, T) -> Bool) -> List<Entry<T>> fails 
   var entries = @unordered_entries()
   entries.sort_with((a, b) => before(a.element, b.element))
   if not is_in_order(entries, (a, b) => before(a.element, b.element)) { fail TiedElements {} }
-  prove @agrees_with(entries)
+  prove @has_each_entry_once(entries)
   prove if @is_transitive(before) {
     entries.strictly_sorted((a, b) => before(a.element, b.element))
   } by {
@@ -66,7 +70,7 @@ pub fn Bag.most_common<T: Key + Ordered + Copy + Owned>(self, limit: Int) -> Lis
   var ranked = @contenders(limit, (a, b) => a < b)
   prove @leaves_out_only_lower(ranked, (a, b) => a < b)
   ranked.sort_with((a, b) => outranks(a, b, (x, y) => x < y))
-  prove @agrees_with(ranked)
+  prove @has_each_entry_once(ranked)
   prove @is_ranking(ranked, (a, b) => a < b)
   proof start_of_ranking(self, ranked, min(limit, ranked.size), (a, b) => a < b)
   ranked.truncate(limit)
@@ -81,7 +85,7 @@ pub fn Bag.most_common_with(self, limit: Int, before: fn(T, T) -> Bool) -> List<
 
   // However faulty the ordering is, all that it can spoil is how ties are broken.
   claim if succeeds {
-    result.size == min(limit, @distinct_count()) and @agrees_with(result)
+    result.size == min(limit, @distinct_count()) and @has_each_entry_once(result)
   }
 
   claim if succeeds { @has_highest_counts(result) }
@@ -114,7 +118,9 @@ pub fn Bag.most_common_with(self, limit: Int, before: fn(T, T) -> Bool) -> List<
 // the cutoff would outrank itself and whatever ties with it.
 fn Bag.contenders(self, limit: Int, before: fn(T, T) -> Bool) -> List<Entry<T>> {
   require limit >= 0
-  claim @includes(result) and result.size >= min(limit, @distinct_count())
+  claim @has_each_entry_once(result)
+    and @size_shows_if_complete(result)
+    and result.size >= min(limit, @distinct_count())
   claim if is_strict(before) { @is_shortlist(result, before) }
 
   if limit == 0 { return [] }
@@ -129,7 +135,7 @@ fn Bag.contenders(self, limit: Int, before: fn(T, T) -> Bool) -> List<Entry<T>> 
     leaders = entries.filter(entry => not outranks(cutoff, entry, before))
   }
 
-  prove @agrees_with(leaders)
+  prove @has_each_entry_once(leaders)
   prove if is_strict(before) and leaders.has(cutoff) {
     @is_cut_off_at(cutoff.element, leaders, before)
   }
@@ -164,7 +170,9 @@ fn outranks<T>(a: Entry<T>, b: Entry<T>, before: fn(T, T) -> Bool) -> Bool {
 }
 
 fn Bag.unordered_entries(self) -> List<Entry<T>> {
-  claim @agrees_with(result) and @is_all_in(result) and result.size == @distinct_count()
+  claim @has_each_entry_once(result)
+    and @has_none_missing_from(result)
+    and result.size == @distinct_count()
 
   @counts.map((element, count) => Entry { element, count })
 }

@@ -5,15 +5,16 @@
 
 part of bag
 
-// Each entry has the bag's count for its element, and no element is listed twice.
-pub spec fn Bag.agrees_with(self, entries: [Entry<T>]) -> Bool {
+// Each entry has the bag's count for its element, and no element is listed twice. Some may be
+// missing.
+pub spec fn Bag.has_each_entry_once(self, entries: [Entry<T>]) -> Bool {
   (every entry in entries { entry.count == @count(entry.element) }) and every j in 0..entries.size {
     every i in 0..j { entries[i].element != entries[j].element }
   }
 }
 
-// No element of the bag is missing from the entries.
-pub spec fn Bag.is_all_in(self, entries: [Entry<T>]) -> Bool {
+// No element of the bag is missing from the entries, though their counts may be wrong.
+pub spec fn Bag.has_none_missing_from(self, entries: [Entry<T>]) -> Bool {
   every element: T {
     if @count(element) > 0 {
       any entry in entries { entry.element == element }
@@ -21,11 +22,10 @@ pub spec fn Bag.is_all_in(self, entries: [Entry<T>]) -> Bool {
   }
 }
 
-// The entries are some of the bag's own, or all of them if there are as many.
-spec fn Bag.includes(self, entries: [Entry<T>]) -> Bool {
-  @agrees_with(entries)
-    and entries.size <= @distinct_count()
-    and if entries.size == @distinct_count() { @is_all_in(entries) }
+// There are no more entries than the bag has elements, and if there are as many, none is missing.
+spec fn Bag.size_shows_if_complete(self, entries: [Entry<T>]) -> Bool {
+  entries.size <= @distinct_count()
+    and if entries.size == @distinct_count() { @has_none_missing_from(entries) }
 }
 
 // The ordering never puts each of two elements before the other, or one before itself.
@@ -96,7 +96,7 @@ pub spec fn Bag.is_winner(self, element: T, before: fn(T, T) -> Bool) -> Bool {
 // The entries are none of the bag, or all of it, or all down to one of them.
 spec fn Bag.is_shortlist(self, entries: [Entry<T>], before: fn(T, T) -> Bool) -> Bool {
   entries.size == 0
-    or @is_all_in(entries)
+    or @has_none_missing_from(entries)
     or any cutoff in entries { @is_cut_off_at(cutoff.element, entries, before) }
 }
 
@@ -110,7 +110,7 @@ spec fn Bag.is_cut_off_at(self, cutoff: T, entries: [Entry<T>], before: fn(T, T)
 // The entries are the bag's `limit` most common elements.
 pub spec fn Bag.has_top(self, limit: Int, entries: [Entry<T>], before: fn(T, T) -> Bool) -> Bool {
   entries.size == min(limit, @distinct_count())
-    and @agrees_with(entries)
+    and @has_each_entry_once(entries)
     and @is_ranking(entries, before)
 }
 

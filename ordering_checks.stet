@@ -25,7 +25,9 @@ fn precedes<T>(a: T, b: T, before: fn(T, T) -> Bool) -> Bool { before(a, b) and 
 
 // Checks that the user's ordering bears out the sorted contenders.
 fn Bag.is_settled(self, ranked: [Entry<T>], before: fn(T, T) -> Bool) -> Bool {
-  spec are_contenders = @includes(ranked) and @is_shortlist(ranked, before)
+  spec are_contenders = @has_each_entry_once(ranked)
+    and @size_shows_if_complete(ranked)
+    and @is_shortlist(ranked, before)
 
   claim if are_contenders and @is_ranking(ranked, before) { result }
   claim if are_contenders and result { @has_highest_counts(ranked) }
@@ -79,7 +81,9 @@ fn is_in_order<T>(items: [T], before: fn(T, T) -> Bool) -> Bool {
 // Says whether an element that isn't listed has as good a right to one of the first places as the
 // entry that holds it.
 fn Bag.leaves_out_a_rival(self, ranked: [Entry<T>], before: fn(T, T) -> Bool) -> Bool {
-  claim if @includes(ranked) and @has_highest_counts(ranked) {
+  claim if @has_each_entry_once(ranked)
+      and @size_shows_if_complete(ranked)
+      and @has_highest_counts(ranked) {
     result == not every i in 0..min(ranked.size, max_fully_checked) {
       every element: T {
         ranked.any(entry => entry.element == element)

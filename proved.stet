@@ -250,7 +250,7 @@ proof fn entries_are_shared<T: Key + Copy + Owned>(
   of_b: [Entry<T>],
 ) {
   require every element: T { a.count(element) == b.count(element) }
-  require a.agrees_with(of_a), b.agrees_with(of_b), b.is_all_in(of_b)
+  require a.has_each_entry_once(of_a), b.has_each_entry_once(of_b), b.has_none_missing_from(of_b)
   claim every entry in of_a { of_b.has(entry) }
 }
 
@@ -312,8 +312,8 @@ proof fn rankings_start_alike<T: Key + Copy + Owned>(
   size: Int,
   before: fn(T, T) -> Bool,
 ) {
-  require a.agrees_with(one), a.is_ranking(one, before), size <= one.size
-  require a.agrees_with(other), a.is_ranking(other, before), size <= other.size
+  require a.has_each_entry_once(one), a.is_ranking(one, before), size <= one.size
+  require a.has_each_entry_once(other), a.is_ranking(other, before), size <= other.size
   claim every i in 0..size { one[i] == other[i] }
 
   if size > 0 {

@@ -33,10 +33,10 @@ proof fn reordering_keeps_shortlist<T: Key + Copy + Owned>(
   to: [Entry<T>],
   before: fn(T, T) -> Bool,
 ) {
-  require is_permutation(to, from), bag.agrees_with(from), bag.is_shortlist(from, before)
-  claim bag.agrees_with(to)
+  require is_permutation(to, from), bag.has_each_entry_once(from), bag.is_shortlist(from, before)
+  claim bag.has_each_entry_once(to)
   claim bag.is_shortlist(to, before)
-  claim if bag.is_all_in(from) { bag.is_all_in(to) }
+  claim if bag.has_none_missing_from(from) { bag.has_none_missing_from(to) }
 
   prove every element: T {
     from.any(entry => entry.element == element) == to.any(entry => entry.element == element)
@@ -50,7 +50,9 @@ proof fn chain_has_highest_counts<T: Key + Copy + Owned>(
   entries: [Entry<T>],
   before: fn(T, T) -> Bool,
 ) {
-  require bag.agrees_with(entries), bag.is_shortlist(entries, before), bag.is_chain(entries, before)
+  require bag.has_each_entry_once(entries),
+    bag.is_shortlist(entries, before),
+    bag.is_chain(entries, before)
   claim bag.has_highest_counts(entries)
 }
 
@@ -59,7 +61,9 @@ proof fn chain_is_ranking<T: Key + Copy + Owned>(
   entries: [Entry<T>],
   before: fn(T, T) -> Bool,
 ) {
-  require bag.agrees_with(entries), bag.is_shortlist(entries, before), bag.is_chain(entries, before)
+  require bag.has_each_entry_once(entries),
+    bag.is_shortlist(entries, before),
+    bag.is_chain(entries, before)
   require bag.is_transitive(before)
   claim bag.is_ranking(entries, before)
 
@@ -71,7 +75,7 @@ proof fn ranks_can_be_sorted<T: Key + Copy + Owned>(
   entries: [Entry<T>],
   before: fn(T, T) -> Bool,
 ) {
-  require bag.agrees_with(entries), bag.is_ordered_by(before)
+  require bag.has_each_entry_once(entries), bag.is_ordered_by(before)
   claim is_strict_weak_order(entries, (a, b) => outranks(a, b, before))
 }
 
@@ -80,7 +84,9 @@ proof fn sorted_is_ranking<T: Key + Copy + Owned>(
   entries: [Entry<T>],
   before: fn(T, T) -> Bool,
 ) {
-  require bag.agrees_with(entries), bag.is_shortlist(entries, before), bag.is_ordered_by(before)
+  require bag.has_each_entry_once(entries),
+    bag.is_shortlist(entries, before),
+    bag.is_ordered_by(before)
   require entries.sorted((a, b) => outranks(a, b, before))
   claim bag.is_ranking(entries, before)
 }
@@ -91,8 +97,8 @@ proof fn start_of_ranking<T: Key + Copy + Owned>(
   size: Int,
   before: fn(T, T) -> Bool,
 ) {
-  require 0 <= size <= entries.size, bag.agrees_with(entries)
-  claim bag.agrees_with(entries[..size])
+  require 0 <= size <= entries.size, bag.has_each_entry_once(entries)
+  claim bag.has_each_entry_once(entries[..size])
   claim if bag.has_highest_counts(entries) { bag.has_highest_counts(entries[..size]) }
   claim if bag.is_ranking(entries, before) { bag.is_ranking(entries[..size], before) }
 }
