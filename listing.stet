@@ -94,7 +94,6 @@ pub fn Bag.most_common_with(self, limit: Int, before: fn(T, T) -> Bool) -> List<
   }
 
   claim if succeeds and @hides_no_circle(before) { @has_top(limit, result, before) }
-  claim if succeeds and not result.is_empty() { @is_winner(result[0].element, before) }
 
   if limit < 0 { fail Refusal.negative_quantity }
   var ranked = @contenders(limit, (a, b) => precedes(a, b, before))

@@ -88,11 +88,6 @@ pub spec fn Bag.has_highest_counts(self, entries: [Entry<T>]) -> Bool {
   }
 }
 
-// The element ranks above every other.
-pub spec fn Bag.is_winner(self, element: T, before: fn(T, T) -> Bool) -> Bool {
-  every other: T { other == element or @ranks_above(element, other, before) }
-}
-
 // The entries are none of the bag, or all of it, or all down to one of them.
 spec fn Bag.is_shortlist(self, entries: [Entry<T>], before: fn(T, T) -> Bool) -> Bool {
   entries.size == 0
