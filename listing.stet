@@ -9,9 +9,7 @@ pub data Entry<T> { element: T, count: Count }
 
 // Returns each distinct element with its count, in the order of `<`.
 pub fn Bag.entries<T: Key + Ordered + Copy + Owned>(self) -> List<Entry<T>> {
-  claim @has_each_entry_once(result)
-    and @has_none_missing_from(result)
-    and result.size == @distinct_count()
+  claim @is_fully_listed_by(result)
   claim result.strictly_sorted((a, b) => a.element < b.element)
 
   var entries = @unordered_entries()
@@ -22,12 +20,7 @@ pub fn Bag.entries<T: Key + Ordered + Copy + Owned>(self) -> List<Entry<T>> {
 // The same, in your own order. As in a sort, `before(a, b)` says whether a comes first. It has to
 // be transitive, which is only checked in full for the first `max_fully_checked` places.
 pub fn Bag.entries_with(self, before: fn(T, T) -> Bool) -> List<Entry<T>> fails TiedElements {
-  claim if succeeds {
-    @has_each_entry_once(result)
-      and @has_none_missing_from(result)
-      and result.size == @distinct_count()
-  }
-
+  claim if succeeds { @is_fully_listed_by(result) }
   claim if succeeds and @hides_no_circle(before) {
     result.strictly_sorted((a, b) => before(a.element, b.element))
   }
@@ -126,21 +119,52 @@ fn Bag.contenders(self, limit: Int, before: fn(T, T) -> Bool) -> List<Entry<T>> 
   entries = @unordered_entries()
   if limit >= entries.size { return entries }
 
-  var cutoff = sorted.smallest(entries, limit, (a, b) => outranks(a, b, before))[limit - 1]
-  var leaders = entries.filter(entry => not outranks(cutoff, entry, before))
-  if leaders.size != limit {
-    // The ordering is faulty. That can mislead `smallest` even if it's only below the last place.
-    cutoff = last_place(entries, limit, before)
-    leaders = entries.filter(entry => not outranks(cutoff, entry, before))
+  cutoff = sorted.smallest(entries, limit, (a, b) => outranks(a, b, before))[limit - 1]
+  leaders = @down_to(cutoff, entries, before)
+  if leaders.size == limit and leaders.has(cutoff) { return leaders }
+  @contenders_despite_fault(entries, limit, leaders.size, before)
+}
+
+// Does the same job once the ordering has shown a fault. `found` is how many entries the first
+// cutoff left. If no cutoff can be trusted, every entry is a contender.
+fn Bag.contenders_despite_fault(
+  self,
+  take entries: List<Entry<T>>,
+  limit: Int,
+  found: Size,
+  before: fn(T, T) -> Bool,
+) -> List<Entry<T>> {
+  require 0 < limit < entries.size
+  claim if @is_fully_listed_by(old entries) {
+    @has_each_entry_once(result) and @size_shows_if_complete(result) and result.size >= limit
   }
 
-  prove @has_each_entry_once(leaders)
-  prove if is_strict(before) and leaders.has(cutoff) {
-    @is_cut_off_at(cutoff.element, leaders, before)
-  }
+  claim if @is_fully_listed_by(old entries) and is_strict(before) { @is_shortlist(result, before) }
 
-  // An ordering that's faulty higher up may still leave too few.
+  // The number was right, so the fault was that the cutoff outranked itself.
+  if found == limit { return entries }
+
+  // A fault can mislead `smallest` even if it's only below the last place.
+  cutoff = last_place(entries, limit, before)
+  leaders = @down_to(cutoff, entries, before)
+
+  // One that's higher up may still leave too few.
   if limit <= leaders.size < entries.size and leaders.has(cutoff) { leaders } else { entries }
+}
+
+// Returns the entries that the cutoff doesn't outrank.
+fn Bag.down_to(
+  self,
+  cutoff: Entry<T>,
+  entries: [Entry<T>],
+  before: fn(T, T) -> Bool,
+) -> List<Entry<T>> {
+  claim if @is_fully_listed_by(entries) { @has_each_entry_once(result) }
+  claim if @is_fully_listed_by(entries) and is_strict(before) and result.has(cutoff) {
+    @is_cut_off_at(cutoff.element, result, before)
+  }
+
+  entries.filter(entry => not outranks(cutoff, entry, before))
 }
 
 // Finds the last of the top `limit` entries. It can take n log(limit) time, but no answer about two
@@ -169,9 +193,7 @@ fn outranks<T>(a: Entry<T>, b: Entry<T>, before: fn(T, T) -> Bool) -> Bool {
 }
 
 fn Bag.unordered_entries(self) -> List<Entry<T>> {
-  claim @has_each_entry_once(result)
-    and @has_none_missing_from(result)
-    and result.size == @distinct_count()
+  claim @is_fully_listed_by(result)
 
   @counts.map((element, count) => Entry { element, count })
 }

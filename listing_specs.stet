@@ -22,6 +22,13 @@ pub spec fn Bag.has_none_missing_from(self, entries: [Entry<T>]) -> Bool {
   }
 }
 
+// The entries are the whole bag, in any order.
+pub spec fn Bag.is_fully_listed_by(self, entries: [Entry<T>]) -> Bool {
+  @has_each_entry_once(entries)
+    and @has_none_missing_from(entries)
+    and entries.size == @distinct_count()
+}
+
 // There are no more entries than the bag has elements, and if there are as many, none is missing.
 spec fn Bag.size_shows_if_complete(self, entries: [Entry<T>]) -> Bool {
   entries.size <= @distinct_count()
