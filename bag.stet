@@ -119,6 +119,8 @@ pub spec fn Bag.has_exactly(self, elements: [T]) -> Bool {
 }
 
 // However I list the different things in a bag, `distinct_count` is the length of my list.
+//
+// This law isn't in laws/ with the others, since its proof reads the private map.
 pub proof fn each_element_counts_once<T: Key + Copy + Owned>(bag: Bag<T>, elements: [T]) {
   require bag.has_exactly(elements)
   claim bag.distinct_count() == elements.size
