@@ -142,12 +142,6 @@ test "entries can be listed in the user's own order" {
   expect pairs_of(purse.entries_with(is_worth_more)) == [(:dime, 1), (:nickel, 1), (:penny, 2)]
 }
 
-test "an ordering that ties two elements is refused" {
-  words = Bag<Text>.of(["cat", "bird", "dog"])
-  expect words.entries_with((a, b) => a.size < b.size) fails TiedElements {}
-  expect "{TiedElements {}}".contains("which of two different elements comes first")
-}
-
 test "the most common come first, and ties are in element order" {
   letters = letters_of(each("mississippi", "ssssppmiiii"))
   expect pairs_of(letters.most_common(0)) == []
@@ -167,19 +161,6 @@ test "ties can be broken in the user's own order" {
 test "a negative limit is refused" {
   expect letters_of("abc").most_common(-1) fails :negative_quantity
   expect letters_of("abc").most_common_with(-1, (a, b) => a > b) fails :negative_quantity
-}
-
-test "an ordering's tie is refused just when it would decide the result" {
-  words = Bag<Text>.of(["cat", "bird", "dog", "bird"])
-  expect pairs_of(words.most_common_with(1, (a, b) => a.size < b.size)) == [("bird", 2)]
-  expect words.most_common_with(each(2, 3), (a, b) => a.size < b.size) fails TiedElements {}
-}
-
-test "an ordering that's written with <= still works, and its ties are still refused" {
-  expect pairs_of(letters_of("cabc").most_common_with(2, (a, b) => a <= b)) == [('c', 2), ('a', 1)]
-  words = Bag<Text>.of(["cat", "bird", "dog"])
-  expect words.most_common_with(1, (a, b) => a.size <= b.size) fails TiedElements {}
-  expect words.entries_with((a, b) => a.size <= b.size) fails TiedElements {}
 }
 
 test "a bag that has given memory back equals one that was always small" {

@@ -1,6 +1,27 @@
-// Tries the `_with` calls on orderings that are faulty, or unusual.
+// Tries the `_with` calls on orderings that are faulty, or unusual. Worked cases come first, and
+// then comparisons with a plain version.
 import bag { Bag, TiedElements }
 import random
+import ./helpers { letters_of, pairs_of }
+
+test "an ordering that ties two elements is refused" {
+  words = Bag<Text>.of(["cat", "bird", "dog"])
+  expect words.entries_with((a, b) => a.size < b.size) fails TiedElements {}
+  expect "{TiedElements {}}".contains("which of two different elements comes first")
+}
+
+test "an ordering's tie is refused just when it would decide the result" {
+  words = Bag<Text>.of(["cat", "bird", "dog", "bird"])
+  expect pairs_of(words.most_common_with(1, (a, b) => a.size < b.size)) == [("bird", 2)]
+  expect words.most_common_with(each(2, 3), (a, b) => a.size < b.size) fails TiedElements {}
+}
+
+test "an ordering that's written with <= still works, and its ties are still refused" {
+  expect pairs_of(letters_of("cabc").most_common_with(2, (a, b) => a <= b)) == [('c', 2), ('a', 1)]
+  words = Bag<Text>.of(["cat", "bird", "dog"])
+  expect words.most_common_with(1, (a, b) => a.size <= b.size) fails TiedElements {}
+  expect words.entries_with((a, b) => a.size <= b.size) fails TiedElements {}
+}
 
 // A common slip, which puts each of (1, 3) and (2, 1) before the other.
 fn has_a_smaller_part(x: (u8, u8), y: (u8, u8)) -> Bool { x.0 < y.0 or x.1 < y.1 }
@@ -17,6 +38,55 @@ test "an ordering that contradicts itself is refused, however the bag was built"
 test "a contradiction that doesn't decide the result isn't refused" {
   points = Bag<(u8, u8)>.of([(1, 3), (2, 1), (0, 0)])
   expect points.most_common_with(1, has_a_smaller_part).map(entry => entry.element) == [(0, 0)]
+}
+
+// A name and a price.
+type Part = (Text, Int)
+
+// Cheapest first, but by name if the prices are within 5. This everyday ordering goes in a circle.
+fn is_better_buy(a: Part, b: Part) -> Bool {
+  if (a.1 - b.1).abs() <= 5 { a.0 < b.0 } else { a.1 < b.1 }
+}
+
+fn cheap_parts(count: Size) -> List<Part> { List.filled_by(count, i => ("cheap", 10 + 10 * i)) }
+
+// Returns some cheap parts, three that go in a circle, and 20 dear ones, added in a random order.
+fn stock(cheap_count: Size, seed: u8) -> Bag<Part> {
+  var parts: List<Part> = [("a", 1008), ("b", 1004), ("c", 1000)], rng = random.new(seed)
+  parts.append(cheap_parts(cheap_count))
+  for i in 0..20 { parts.push(("dear", 2000 + 10 * i)) }
+  rng.shuffle(edit parts)
+  Bag<Part>.of(parts)
+}
+
+fn best_buys(parts: Bag<Part>, limit: Int) -> List<Part> {
+  parts.most_common_with(limit, is_better_buy).map(entry => entry.element)
+}
+
+test "a circle through the second place is refused" (seed: u8) {
+  parts = stock(1, seed)
+  expect best_buys(parts, 1) == [("cheap", 10)]
+  for limit in [2, 4, 10] { expect best_buys(parts, limit) fails TiedElements {} }
+  expect parts.entries_with(is_better_buy) fails TiedElements {}
+}
+
+test "a circle through the 16th place is refused" (seed: u8) {
+  parts = stock(15, seed)
+  expect best_buys(parts, 15) == cheap_parts(15)
+  for limit in [16, 20] { expect best_buys(parts, limit) fails TiedElements {} }
+  expect parts.entries_with(is_better_buy) fails TiedElements {}
+}
+
+test "a circle just below the top 16 is harmless" (seed: u8) {
+  expect best_buys(stock(16, seed), 16) == cheap_parts(16)
+}
+
+test "a higher count breaks a circle, except where counts are ignored" (seed: u8) {
+  var parts = stock(1, seed)
+  parts.add(("b", 1004))
+  top = pairs_of(parts.most_common_with(4, is_better_buy))
+  expect top == [(("b", 1004), 2), (("cheap", 10), 1), (("c", 1000), 1), (("a", 1008), 1)]
+  expect parts.entries_with(is_better_buy) fails TiedElements {}
 }
 
 // The slow, plain answer. Each place goes to the item that's ahead of all the others that are left,
@@ -184,6 +254,8 @@ test "a large bag accepts an ordering that's only faulty below the last place" (
   }
 }
 
+// The test above draws its seeds, and may miss this one. Its shuffle misleads `sorted.smallest` if
+// that's given `<=` in place of a strict ordering.
 test "ties by <= below the last place don't move the cutoff" {
   expect_plain_top(shuffled(300, 9), each(1, 17, 39, 40), (a, b) => min(a, 40) <= min(b, 40))
 }
