@@ -2,14 +2,22 @@
 // are so large that any work for each copy would never finish.
 import bag { Bag, Recipe, Refusal, Short, max_count }
 
-const distinct = 1_000_000
+const million = 1_000_000
 const trillion = 1_000_000_000_000
 
-data WrongAnswer { call: Text }
+// How many different elements a large bag has.
+const distinct = million
+const half = distinct / 2
 
-// Each takes well under a second, so the limit only catches a cost of the wrong order.
+// A call on large bags takes well under a second, so this only catches a cost of the wrong order.
 const time_limit = 20s
 
+// All the repeats of a cheap call take about 10 ms. If it went through a million elements, or the
+// room for them, they'd take ten seconds or more.
+const repeats = 100_000
+const repeats_time_limit = 2s
+
+data WrongAnswer { call: Text }
 data TooSlow { call: Text }
 
 fn timed(call: Str, is_right: fn() -> Bool fails Refusal | Short<Text> | bag.TiedElements) {
@@ -19,12 +27,6 @@ fn timed(call: Str, is_right: fn() -> Bool fails Refusal | Short<Text> | bag.Tie
   Console.print("{call}: {elapsed.ms()} ms")
   if elapsed > time_limit { fail TooSlow { call } }
 }
-
-const repeats = 100_000
-
-// All the repeats of a cheap call take about 10 ms. If it went through a million elements, or the
-// room for them, they'd take ten seconds or more.
-const repeats_time_limit = 2s
 
 // Gives up as soon as the time is over, since a call of the wrong cost could go on for hours.
 fn repeated(call: Str, is_right: fn() -> Bool fails Refusal | Short<Text>) {
@@ -44,10 +46,63 @@ fn add_parts(edit parts: Bag<Text>, first: Int, copies: Int) {
   for i in 0..distinct { parts.add(name_of(first + i * 7919 % distinct), copies) }
 }
 
-const million = 1_000_000
-
 fn three_parts(first: Int, copies: Int) -> Bag<Text> {
   Bag<Text>.of_counts(List.filled_by(3, i => (name_of(first + i), copies)))
+}
+
+fn time_making(a: Bag<Text>) {
+  names = List.filled_by(distinct, i => name_of(i))
+  timed("of", () => Bag<Text>.of(names).total() == distinct)
+  timed("of_counts", () => Bag<Text>.of_counts(names.map(name => (name, trillion))) == a)
+}
+
+fn time_combining(a: Bag<Text>, b: Bag<Text>) {
+  timed("sum", () => a.sum(b).total() == i128(distinct) * 3 * trillion)
+  timed("union", () => a.union(b).total() == i128(half) * 5 * trillion)
+  timed("intersection", () => a.intersection(b).total() == i128(half) * trillion)
+  timed("difference", () => b.difference(a).total() == i128(half) * 3 * trillion)
+  timed("fits_in", () => a.fits_in(a) and not a.fits_in(b))
+  timed("==", () => a == a and a != b)
+}
+
+fn time_listing(a: Bag<Text>) {
+  timed("entries", () => a.entries()[half].element == name_of(half))
+  timed("print", () => "{a}".ends_with(`"part 0999999": 1000000000000}`))
+  timed("print entries", () => "{a.entries()}".ends_with(`"part 0999999", count: 1000000000000 }]`))
+  timed("most_common of 10", () => a.most_common(10)[9].element == name_of(9))
+  timed("most_common of all", () => a.most_common(distinct)[half].element == name_of(half))
+  timed("entries_with", () => a.entries_with((x, y) => x > y)[half].element == name_of(half - 1))
+  timed("most_common_with of 10", () => {
+    a.most_common_with(10, (x, y) => x < y)[9].element == name_of(9)
+  })
+
+  timed("most_common_with of 10, by <=", () => {
+    a.most_common_with(10, (x, y) => x <= y)[9].element == name_of(9)
+  })
+
+  // Only a limit in between would show a cost of n times k.
+  timed("most_common_with of 50,000", () => {
+    a.most_common_with(50_000, (x, y) => x < y)[49_999].element == name_of(49_999)
+  })
+
+  timed("most_common_with of all", () => {
+    a.most_common_with(distinct, (x, y) => x < y)[half].element == name_of(half)
+  })
+}
+
+fn time_small_against_large(a: Bag<Text>) {
+  order = Bag<Text>.of([name_of(1), name_of(2)])
+  repeated("small fits_in large", () => order.fits_in(a))
+  repeated("small difference large", () => order.difference(a).is_empty())
+  repeated("small intersection large", () => order.intersection(a) == order)
+  repeated("large intersection small", () => a.intersection(order) == order)
+  repeated("lookups in large", () => {
+    a.count(name_of(half)) == trillion and not a.has("") and a.distinct_count() == distinct
+  })
+
+  // This is the time that the warehouse's calls should be like.
+  three = three_parts(0, 5)
+  repeated("large intersection of three", () => a.intersection(three) == three)
 }
 
 // The stock has a trillion of each part, and ends as it began.
@@ -170,66 +225,9 @@ fn time_transfers(take source: Bag<Text>, take destination: Bag<Text>) {
   })
 }
 
-fn main() {
-  half = distinct / 2
-  var a = Bag<Text>.new(), b = Bag<Text>.new()
-  add_parts(edit b, half, 2 * trillion)
-  timed("add each", () => {
-    add_parts(edit a, 0, trillion)
-    a.distinct_count() == distinct
-  })
-
-  names = List.filled_by(distinct, i => name_of(i))
-  timed("of", () => Bag<Text>.of(names).total() == distinct)
-  timed("of_counts", () => Bag<Text>.of_counts(names.map(name => (name, trillion))) == a)
-  timed("sum", () => a.sum(b).total() == i128(distinct) * 3 * trillion)
-  timed("union", () => a.union(b).total() == i128(half) * 5 * trillion)
-  timed("intersection", () => a.intersection(b).total() == i128(half) * trillion)
-  timed("difference", () => b.difference(a).total() == i128(half) * 3 * trillion)
-  timed("fits_in", () => a.fits_in(a) and not a.fits_in(b))
-  timed("==", () => a == a and a != b)
-  timed("entries", () => a.entries()[half].element == name_of(half))
-  timed("print", () => "{a}".ends_with(`"part 0999999": 1000000000000}`))
-  timed("print entries", () => "{a.entries()}".ends_with(`"part 0999999", count: 1000000000000 }]`))
-  timed("most_common of 10", () => a.most_common(10)[9].element == name_of(9))
-  timed("most_common of all", () => a.most_common(distinct)[half].element == name_of(half))
-  timed("entries_with", () => a.entries_with((x, y) => x > y)[half].element == name_of(half - 1))
-  timed("most_common_with of 10", () => {
-    a.most_common_with(10, (x, y) => x < y)[9].element == name_of(9)
-  })
-
-  timed("most_common_with of 10, by <=", () => {
-    a.most_common_with(10, (x, y) => x <= y)[9].element == name_of(9)
-  })
-
-  // Only a limit in between would show a cost of n times k.
-  timed("most_common_with of 50,000", () => {
-    a.most_common_with(50_000, (x, y) => x < y)[49_999].element == name_of(49_999)
-  })
-
-  timed("most_common_with of all", () => {
-    a.most_common_with(distinct, (x, y) => x < y)[half].element == name_of(half)
-  })
-
-  order = Bag<Text>.of([name_of(1), name_of(2)])
-  repeated("small fits_in large", () => order.fits_in(a))
-  repeated("small difference large", () => order.difference(a).is_empty())
-  repeated("small intersection large", () => order.intersection(a) == order)
-  repeated("large intersection small", () => a.intersection(order) == order)
-  repeated("lookups in large", () => {
-    a.count(name_of(half)) == trillion and not a.has("") and a.distinct_count() == distinct
-  })
-
-  // This is the time that the warehouse's calls should be like.
-  three = three_parts(0, 5)
-  repeated("large intersection of three", () => a.intersection(three) == three)
+// An order can be as large as the stock.
+fn time_large_orders(a: Bag<Text>, b: Bag<Text>) {
   var stock = copy a
-  time_orders(edit stock)
-  time_recipes(edit stock)
-  time_transfers(a, a)
-
-  // An order can be as large as the stock.
-  stock = copy a
   timed("receive a million", () => {
     stock.receive(b)
     stock.total() == i128(distinct) * 3 * trillion
@@ -248,8 +246,10 @@ fn main() {
   })
 
   timed("part_fill a million", () => stock.part_fill(a).total() == i128(half) * trillion)
+}
 
-  stock = copy a
+fn time_large_transfers(a: Bag<Text>, b: Bag<Text>) {
+  var stock = copy a
   var van = Bag<Text>.new()
   timed("transfer_to of a million", () => {
     stock.transfer_to(edit van, a)
@@ -259,7 +259,9 @@ fn main() {
   timed("part_transfer_to of a million", () => {
     van.part_transfer_to(edit stock, b).total() == i128(half) * trillion
   })
+}
 
+fn time_emptying(take a: Bag<Text>) {
   timed("remove each", () => {
     for i in 0..distinct { _ = a.remove(name_of(i), trillion) }
     a.is_empty()
@@ -268,5 +270,30 @@ fn main() {
   // A bag's past size mustn't matter. If this one kept its room, these would take a thousand times
   // as long.
   a.add(name_of(1))
+  order = Bag<Text>.of([name_of(1), name_of(2)])
   repeated("union of the emptied bag", () => a.union(order) == order)
+}
+
+fn main() {
+  // Bag a has a trillion of each of its parts, and b has two trillion. They share half of them.
+  var a = Bag<Text>.new(), b = Bag<Text>.new()
+  add_parts(edit b, half, 2 * trillion)
+  timed("add each", () => {
+    add_parts(edit a, 0, trillion)
+    a.distinct_count() == distinct
+  })
+
+  time_making(a)
+  time_combining(a, b)
+  time_listing(a)
+  time_small_against_large(a)
+
+  var stock = copy a
+  time_orders(edit stock)
+  time_recipes(edit stock)
+  time_transfers(a, a)
+
+  time_large_orders(a, b)
+  time_large_transfers(a, b)
+  time_emptying(a)
 }
