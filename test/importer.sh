@@ -1,5 +1,5 @@
 #!/bin/sh
-# Adds the package to a new project, as README.md says to, and releases a program that uses it.
+# Adds the package to a new project, as README.md says to, and releases programs that use it.
 set -eu
 
 package=$PWD
@@ -9,15 +9,17 @@ stet new "$scratch/user" tool empty
 cd "$scratch/user"
 stet add "$package" local/bag
 
-# Releases the program that's on standard input, and checks what it prints.
+# Usage: expect_release NAME OUTPUT < PROGRAM
+# Releases the program, and checks that it prints the output. The name says which one failed.
 expect_release() {
+  echo "== $1"
   cat > src/main.stet
   stet release
   printed=$(out/main)
-  [ "$printed" = "$1" ] || { echo "printed '$printed', and not '$1'"; exit 1; }
+  [ "$printed" = "$2" ] || { echo "$1: printed '$printed', and not '$2'"; exit 1; }
 }
 
-expect_release '["apple"]' <<'END'
+expect_release "an ordering can call another package" '["apple"]' <<'END'
 import local/bag { Bag }
 import unicode
 
@@ -30,7 +32,7 @@ END
 
 # What's proved of the package is proved here, so no call may leave its user anything to prove. The
 # prover can't read an ordering that logs or edits, so any proof that depended on one would fail.
-expect_release '2 2 5 true' <<'END'
+expect_release "no call leaves anything to prove" '2 2 5 true' <<'END'
 must not panic
 
 import local/bag { Bag, Recipe }
@@ -82,7 +84,8 @@ fn main() {
 END
 
 # A package's records print by their parts inside it, but not always for its users.
-expect_release '[Entry { element: "to", count: 2 }, Entry { element: "be", count: 1 }]
+expect_release "entries print" \
+  '[Entry { element: "to", count: 2 }, Entry { element: "be", count: 1 }]
 [Entry { element: 2, count: 2 }]' <<'END'
 import local/bag { Bag }
 
@@ -94,7 +97,7 @@ END
 
 # `check` asks no more of T than printing a bag does, so it only compiles if everything that the
 # package hands out prints for every such T.
-expect_release 'done' <<'END'
+expect_release "whatever prints in a bag prints in entries and refusals" 'done' <<'END'
 import local/bag { Bag, Recipe, Refusal, TiedElements }
 
 data Part { name: Text }
@@ -141,7 +144,7 @@ END
 
 # A refusal for being short shows its shortfall. Elements with no order can't be printed, but their
 # refusal can still be caught, or passed up through main.
-expect_release 'short of {"hinge": 2, "nut": 5}
+expect_release "a shortfall can be printed, caught or passed on" 'short of {"hinge": 2, "nut": 5}
 short of {"hinge": 2, "nut": 5}
 2 1
 0 1' <<'END'
@@ -169,9 +172,9 @@ fn main() {
 }
 END
 
-# A program from before there were orders and recipes may match on every refusal, and have types of
-# its own with the same names as the newer ones.
-expect_release 'negative 1' <<'END'
+# A program may match on Refusal's two cases with no `else`, so a third case would break it. It may
+# also give a type of its own the name of one that it doesn't import from the package.
+expect_release "a program can match on every refusal, and have its own Recipe" 'negative 1' <<'END'
 import local/bag { Bag }
 
 data Recipe { servings: Int }
