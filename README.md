@@ -1,5 +1,16 @@
 # bag
-A counting bag, or multiset, for Stet programs. It remembers how many copies of each element it holds. Add it to a project with `stet add DIR local/bag`, where DIR is this folder.
+This package gives Stet programs a counting bag, or multiset, which remembers how many copies of each element it holds. You can add and remove copies, combine and compare bags, and ask for the most common elements. A word game can use it to check whether a rack of tiles spells a word, and a warehouse can use it to find what an order is short of.
+
+## Getting started
+Make a project and add the package to it, where DIR is the path of this folder.
+
+```sh
+stet new shop tool empty
+cd shop
+stet add DIR local/bag
+```
+
+Put this program in src/main.stet, and run it with `stet run src/main.stet`.
 
 ```stet
 import local/bag { Bag }
@@ -10,19 +21,27 @@ fn main() {
   order = Bag<Text>.of_counts([("bolt", 100), ("nut", 100)])
 
   if not order.fits_in(stock) {
-    Console.print("Short of {order.difference(stock)}")  // Short of {"nut": 60}
+    Console.print("Short of {order.difference(stock)}")
   }
 
   for entry in stock.most_common(2) {
-    Console.print("{entry.count} of {entry.element}")  // 500 of bolt, and then 40 of nut
+    Console.print("{entry.count} of {entry.element}")
   }
 }
 ```
 
-demo/main.stet is a longer program, with a word game and a day in a warehouse. Build it with `stet build demo/main.stet -o tmp/demo`, and run `tmp/demo`.
+It prints what the order is short of, and then the two most common parts. Nuts and washers tie, so they go in alphabetical order.
+
+```text
+Short of {"nut": 60}
+500 of bolt
+40 of nut
+```
+
+demo/main.stet is a longer program, with a word game and a day in a warehouse. In this folder, build it with `stet build demo/main.stet -o tmp/demo`, and run `tmp/demo`.
 
 ## The calls
-The bag has n distinct elements and the other has m. No cost depends on the counts. The bag is a hash table, so these times are averages.
+In this table, the bag has n distinct elements and the other has m. No cost depends on the counts. The bag is a hash table, so these times are averages.
 
 | Call | What it does | Time |
 |-|-|-|
@@ -131,21 +150,12 @@ fn main() {
 
 If what would move takes one of the destination's counts above `max_count`, either call is refused as an overflow, and nothing moves. A transfer that's also short is refused as `Short`.
 
-The two stocks have to be different, which the compiler checks. If both are in one map or list, use its `edit_two`, as in `places.edit_two("back room", "van", (from, to) => from.transfer_to(edit to, order))`. That panics if you name one place twice.
+The two stocks have to be different, which the compiler checks. If both are in one map or list, use its `edit_two`, as in `places.edit_two("back room", "van", (from, to) => from.transfer_to(edit to, order))`. That panics if you name one place twice, or a place that isn't in the map.
 
 ## Elements and their order
 An element can be anything that can be a Map's key, which rules out floats, so use a Decimal for a price or a measurement. `entries`, `most_common` and printing use its `<`, which integers, texts and tuples have, and so does a record that says `is Ordered`.
 
-For another order, or a type with no `<`, pass your own to `entries_with(before)` or `most_common_with(k, before)`. It has to keep two rules:
-
-- **Of two different elements, exactly one comes first.** If neither does, or both do, and that would decide the result, the call fails with `TiedElements`. That catches the slip `x.0 < y.0 or x.1 < y.1`. Writing `<=` for `<` is fine.
-- **It's transitive:** if a comes before b and b before c, then a comes before c, so it never goes in a circle. The usual cause of a circle is a tolerance, as in "cheapest first, but by name if the prices are within 5".
-
-A place is *settled* if one element ranks above every other that has no earlier place. If all the places that you ask for are settled, you get the answer. If any of its first 16 (`max_fully_checked`) isn't, the call fails with `TiedElements`, in a bag of any size. So for a limit of 16 or less, equal bags give the same answer or are both refused. That check calls your ordering up to 32 times for each element.
-
-**A circle below the 16th place can go unnoticed,** since checking every place would take n² time. Equal bags may then give lists that differ below that place, or one may be refused and the other not.
-
-A fault among elements that all rank below the last place is harmless, and `most_common_with` gives its answer. It may take n log k time to find, and a refusal may take n log n.
+For another order, or a type with no `<`, pass your own to `entries_with(before)` or `most_common_with(k, before)`. `before(a, b)` says whether a comes first. It has to put exactly one of any two different elements first, and never go in a circle. If it doesn't, the call may fail with `TiedElements`, as [Faulty orderings](#faulty-orderings) explains.
 
 ```stet
 import local/bag { Bag }
@@ -165,12 +175,23 @@ fn main() {
 ## Printing
 A bag prints its elements in order, each with its count, as in `{-1: 1, 2: 2}`. An element prints as it does inside a list, so a text is in double quotes and a character in single ones, with a list's escapes: `{"": 1, "a\nb": 1}`, or `{' ': 1, 'a': 2}`. Two different bags of texts, or of characters, never print alike.
 
-Wherever a bag prints, so do its entries, alone or in a list, as in `[Entry { element: "to", count: 2 }]`. If an element can't be printed alone, as an `Int?` or `()` can't, neither its entry nor its bag prints, but `"{(entry.element, entry.count)}"` does. A log line puts quotes around a bag or an entry.
+Wherever a bag prints, so do its entries, alone or in a list, as in `[Entry { element: "to", count: 2 }]`. If an element can't be printed alone, as an `Int?` or `()` can't, neither its entry nor its bag prints, but `"{(entry.element, entry.count)}"` does.
 
 Wherever a bag prints, so does a `Short`, as in `short of {"hinge": 2, "nut": 5}`. If the elements have no order, catch it and list its `shortfall` with `entries_with`. If it leaves `main`, only its name is logged.
 
+## Limits
+- **Merging many bags by `sum` or `union` takes quadratic time,** since each call copies the result so far. Work in place instead. `all.receive(part)` is a sum, and `all.receive(part.difference(all))` is a union.
+- **`edit_two` panics if a place isn't in the map.** Give a new place an empty bag before you transfer to it.
+- **An ordering can't fail.** If it calls something that can, it has to catch that failure itself.
+- **One function can't pass on a `Short` for two element types.** Catch one of them, and fail with a type of your own.
+- **A bag can't be Json.** Save its `(element, count)` pairs, and pass them to `of_counts` when you read them back.
+- **A bag can't be a Map's key.** Its `entries()` can be.
+- **A `Recipe` doesn't print.** Print its `uses` and its `makes`.
+- **A log line puts quotes around a bag or an entry, and escapes the quotes inside it.** It also cuts a long bag short, at about 1,000 bytes. `Console.print` does neither.
+- **A release may be slow if its own proof relies on a `_with` call,** since the package's claims are then proved again for your ordering. For example, reading `[0]` of the answer under `must not panic` has taken two minutes. A `for` over the answer needs no such proof.
+
 ## What's proved
-The rules in this section are proved for bags of Int and of Text. The proofs are about what a call does when it returns, and not how long it takes. They rely on Stet's own Map and sorts.
+The rules in this section are proved for bags of Int and of Text. The proofs are about what a call does when it returns, and not how long it takes. They rely on Stet's own Map and sorts. What's proved of the `_with` calls is under [Faulty orderings](#faulty-orderings).
 
 - Every stored count is positive, and two bags are equal exactly when all their counts are.
 - Making a bag, adding and removing give exactly the counts that this page describes, and leave other elements alone.
@@ -188,16 +209,64 @@ The rules in this section are proved for bags of Int and of Text. The proofs are
 - `count_runs` and `count_kits` give the largest number of runs or kits for which nothing is short, and `:no_limit` just when there's no largest.
 - A shortfall is exact, for an order or a build. You can always receive it, and then you're no longer short. If you receive fewer of anything in it, you're still short.
 
-`entries_with` and `most_common_with` check their answer against your ordering on every call, and refuse if the check fails. Below the 16th place, that check can miss a circle. The rules below are proved for any ordering, however faulty, that always says the same of the same two elements. Only the last promises that you get an answer. The others say what an answer is like if you get one.
+## What's only tested
+- Element types other than Int and Text are only tested. tests/model.tests compares bags of a variant with plain tables of counts, and tests/runs.tests compares their builds with taking one run at a time. Other tests use Chars, bytes, Decimals and a record.
+- It's only tested that the package leaves your program nothing to prove, even if its ordering logs or edits something. test/importer.sh releases such a program.
+- Printing is only tested. tests/printing.tests reads back bags of drawn texts, and of every character. test/importer.sh prints entries and refusals from another project.
+- Costs are only tested. test/large.stet takes the timings below. test/cost.sh checks that `most_common` doesn't sort the whole bag, by counting its work and not its time.
+- Some rules about when a `_with` call answers are only tested, as [Faulty orderings](#faulty-orderings) says.
+
+## Timings
+A large bag here has a million distinct elements, with a trillion copies of each.
+
+| One call on large bags | Time |
+|-|-|
+| Combining two of them | About 200 ms |
+| Finding the ten most common | About 20 ms |
+| Finding the ten most common, with an ordering of your own to check | About 100 ms |
+
+A call with a small order stays cheap, however large the stock is, and whether or not it's refused.
+
+| 100,000 calls, each with a bag of three elements | Time for all of them |
+|-|-|
+| An intersection with a large bag | About 14 ms |
+| Any warehouse call on one large stock | 5 to 50 ms |
+| A transfer or a part-transfer between two large stocks | 10 to 60 ms |
+
+## Faulty orderings
+You only need this section if you pass your own ordering to `entries_with` or `most_common_with`. It has to keep two rules:
+
+- **Of two different elements, exactly one comes first.** If neither does, or both do, and that would decide the result, the call fails with `TiedElements`. That catches the slip `x.0 < y.0 or x.1 < y.1`. Writing `<=` for `<` is fine.
+- **It's transitive:** if a comes before b and b before c, then a comes before c, so it never goes in a circle. The usual cause of a circle is a tolerance, as in "cheapest first, but by name if the prices are within 5".
+
+A place is *settled* if one element ranks above every other that has no earlier place. If all the places that you ask for are settled, you get the answer. If any of its first 16 (`max_fully_checked`) isn't, the call fails with `TiedElements`, in a bag of any size. So for a limit of 16 or less, equal bags give the same answer or are both refused. That check calls your ordering up to 32 times for each element.
+
+**A circle below the 16th place can go unnoticed,** since checking every place would take n² time. Equal bags may then give lists that differ below that place, or one may be refused and the other not.
+
+A fault among elements that all rank below the last place is harmless, and `most_common_with` gives its answer. It may take n log k time to find, and a refusal may take n log n.
+
+### What's proved of any ordering
+`entries_with` and `most_common_with` check their answer against your ordering on every call, and refuse if the check fails. Below the 16th place, that check can miss a circle. The rules below are proved for bags of Int and of Text, with any ordering, however faulty, that always says the same of the same two elements. Only the last promises that you get an answer. The others say what an answer is like if you get one.
 
 - An answer has the right size and true counts, and no element twice. In `most_common_with`, the counts go from the highest down, and nothing that's left out has a higher one.
 - Each of an answer's first 16 places is settled, and goes to the right element. So for a limit of 16 or less, `most_common_with` never gives two different lists for equal bags.
 - If the ordering is transitive on the bag's elements, or the bag has at most 16 distinct elements, an answer is wholly in your order. `most_common_with` then leaves out only what ranks lower, and never gives two different lists for equal bags. `<=` and "shorter first" are both transitive, though "shorter first" is refused where a tie would decide the result.
 - An ordering is never refused if, on the bag's elements, it's transitive, puts exactly one of any two first, and puts none before itself. That `<=` isn't refused is only tested.
 
-## What's only tested
-- Other element types: a variant with an ordering of its own, against plain tables of counts, and Chars, bytes and a record. tests/runs.tests compares builds of a variant with taking one run at a time.
-- That you get an answer whenever the places that you ask for are settled, even with `<=` or a faulty ordering. So it's also only tested that, for a limit of 16 or less, one of two equal bags is never refused while the other answers. tests/orderings.tests compares every relation on four elements, random ones on up to 60, and faulty orderings of up to 300, with a plain version. It also draws orderings that are random below the last place.
-- That using the package leaves your program nothing to prove, even if its ordering logs or edits something. test/importer.sh releases such a program.
-- Printing. tests/printing.tests reads back bags of drawn texts, and of every character. test/importer.sh prints entries and refusals from another project.
-- Costs. test/large.stet runs the calls on a million distinct elements with a trillion copies of each. It also times a small bag against such a one, on each side of an intersection. Combining two large bags takes about 0.2 s. Finding the ten most common takes about 20 ms, or 100 ms with an ordering of your own to check. Against that stock, 100,000 of any warehouse call on one stock and three elements take 5 to 50 ms, refused or not, and as many intersections take 14 ms. As many transfers or part-transfers between two such stocks take 10 to 60 ms, which is like a fill and a delivery. test/cost.sh checks that `most_common` doesn't sort the whole bag, by counting its work and not its time.
+### What's only tested of an ordering
+It's only tested that you get an answer whenever the places that you ask for are settled, even with `<=` or a faulty ordering. So it's also only tested that, for a limit of 16 or less, one of two equal bags is never refused while the other answers. tests/orderings.tests compares every relation on four elements, random ones on up to 60, and faulty orderings of up to 300, with a plain version. It also draws orderings that are random below the last place.
+
+## Working on the package
+Check a change with `stet prove --thorough`, and then `stet test --thorough --scripts`. NOTES.md has the rules that must always hold.
+
+| Where | What's there |
+|-|-|
+| bag.stet | The bag, and the calls that count and combine |
+| orders.stet, recipes.stet | The warehouse's calls |
+| listing.stet | `entries`, `most_common` and their `_with` forms |
+| ordering_checks.stet | The checks of an answer against a user's ordering |
+| printing.stet | How a bag, an entry and a `Short` print |
+| listing_specs.stet, proofs/ | The terms and the lemmas for the claims about listing |
+| proved.stet, laws/ | The laws that relate several calls |
+| bag.tests, tests/ | The tests, with their shared helpers in tests/helpers.tests |
+| test/ | The scripts that check costs, and use the package from another project |
